@@ -1,0 +1,18 @@
+# Notes
+
+## Open questions
+- SPEC.md has the handler "returning updated user state". Here the handler is lent the state with
+  `edit`, and returns only whether to stop or prevent. The state then survives a handler that fails.
+- SPEC.md doesn't say whose leave it is when listeners change while the pointer is inside a node.
+  Here a leave goes to exactly the listeners that heard the enter, even to one that has since been
+  removed. One that was added in between hears nothing until the next enter.
+
+## Rules that must always hold
+1. An event goes from the root down to its target and back up, and each listener on the way hears it
+   once, in order, unless it's stopped. Nobody else hears it.
+2. Whatever a handler does to the tree or the listeners, it changes only later events.
+3. Stopping an event never prevents its default, and preventing the default never stops it.
+4. An ancestor that listens on behalf of descendants only hears about ones that pass its test.
+5. I never hear two enters or two leaves in a row for a node, nor a leave first.
+6. Once a pointer or focus is cleared, I've had a leave for every enter, even for removed nodes.
+7. An event costs no more because the rest of the tree is large or has many listeners.
