@@ -1,0 +1,34 @@
+// Finds the nodes that an event passes on its way to a target.
+
+// The parent function led in a circle, so there's no root to start from. `node` is on that circle.
+pub data Cycle<Node: Key + Copy + Owned> { node: Node }
+
+pub Cycle<Node: Key + Copy + Owned> is Shown {
+  fn text(self) -> Text { "a node is its own ancestor" }
+}
+
+// Returns the target's ancestors from the root down, and then the target itself.
+pub fn route_to<Node: Key + Copy + Owned>(target: Node, parent_of: fn(Node) -> Node?) -> List<Node>
+    fails Cycle<Node> {
+  claim if succeeds {
+    result.size > 0 and parent_of(result[0]) is none and result[result.size - 1] == target
+  }
+
+  claim if succeeds {
+    every i in 1..result.size { parent_of(result[i]) == result[i - 1] }
+  }
+
+  var nodes: List<Node> = [target]
+  while parent_of(nodes[nodes.size - 1]) is some(parent) {
+    invariant nodes.size > 0 and nodes[0] == target
+    invariant every i in 1..nodes.size { parent_of(nodes[i - 1]) == nodes[i] }
+
+    // This is Floyd's test. A walk that has entered a circle soon meets the node at half its own
+    // length, so it needs no set of the nodes that it has seen, and no limit on depth.
+    if parent == nodes[nodes.size / 2] { fail Cycle { node: parent } }
+    nodes.push(parent)
+  }
+
+  nodes.reverse()
+  nodes
+}

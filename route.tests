@@ -1,0 +1,26 @@
+fn half(node: Int) -> Int? {
+  if node > 1 { node / 2 } else { none }
+}
+
+expect route_to(1, half) == [1]
+expect route_to(11, half) == [1, 2, 5, 11]
+
+test "a route can be as deep as the tree" {
+  route = route_to(100_000, node => if node > 0 { node - 1 } else { none })
+  expect route.size == 100_001 and route[0] == 0
+}
+
+test "a circle of any size is found, however far from the target" {
+  tail = each(0..12)
+  circle = each(1..12)
+  var steps = 0
+  _ = route_to(0, node => {
+    steps += 1
+    if node + 1 < tail + circle { node + 1 } else { tail }
+  }) catch cycle {
+    expect cycle.node >= tail and steps <= 2 * (tail + circle)
+    return
+  }
+
+  expect false
+}
