@@ -1,7 +1,93 @@
 // Routes events down and back up any tree.
+//
+// The tree is yours, and is part of your `State`. A Router only keeps listeners, which are plain
+// values, and the handler that you pass to `dispatch` says what each of them does.
 
 pub module
 
-import ./route
+import ./listeners { Listeners }
+import ./route { route_to }
+import ./visits { plan_visits }
 
-pub type Cycle<Node: Key + Copy + Owned> = route.Cycle<Node>
+pub type Cycle = route.Cycle
+pub type ListenerId<Node: Key + Copy + Owned> = listeners.ListenerId<Node>
+pub type Phase = listeners.Phase
+pub type Visit<Node: Key + Copy + Owned, Listener: Copy + Owned> = visits.Visit<Node, Listener>
+
+// A handler's answer. After a stop, the same node's other listeners for that phase still hear the
+// event, so it doesn't matter which of them was added first.
+pub table Response | stops: Bool | prevents: Bool {
+  proceed          | false       | false
+  stop             | true        | false
+  prevent          | false       | true
+  stop_and_prevent | true        | true
+}
+
+// Whether any of an event's listeners stopped it, and whether any prevented its default.
+pub data Outcome { is_stopped: Bool = false, is_prevented: Bool = false }
+
+pub type Router<State, Node: Key + Copy + Owned, Event: Owned, Listener: Copy + Owned> {
+  parent_of: fn(State, Node) -> Node?,
+  listeners: Listeners<Node, Listener>,
+}
+
+// Does what a listener stands for. It may change the state, and add or remove listeners.
+pub type Handler<State, Node: Key + Copy + Owned, Event: Owned, Listener: Copy + Owned, E> = fn(
+  edit State,
+  edit Router<State, Node, Event, Listener>,
+  Event,
+  Visit<Node, Listener>,
+) -> Response fails E
+
+// `parent_of` is a named function, which returns none for a root, or for a node that's in no tree.
+pub fn Router.new(
+  take parent_of: fn(State, Node) -> Node?,
+) -> Router<State, Node, Event, Listener> {
+  Router { parent_of, listeners: Listeners.new() }
+}
+
+// Adds a listener for the events that are sent to a node or to any of its descendants.
+pub fn Router.listen(
+  edit self,
+  node: Node,
+  take listener: Listener,
+  phase: Phase = :bubble,
+) -> ignorable ListenerId<Node> {
+  @listeners.add(node, listener, phase)
+}
+
+// Removes a listener, and returns whether it was still there.
+pub fn Router.unlisten(edit self, id: ListenerId<Node>) -> ignorable Bool { @listeners.remove(id) }
+
+// Removes all of a node's listeners, but not its descendants'. Call it for each node that you
+// remove from the tree for good.
+pub fn Router.forget(edit self, node: Node) { @listeners.remove_all(node) }
+
+// Sends an event from the root down to the target and back up, and calls `handle` for each listener
+// on the way. The route and its listeners are fixed before the first call. If a call fails, the
+// event goes no further, and what the handler has changed stays changed.
+pub fn Router.dispatch<State, Node, Event, Listener, E>(
+  edit self,
+  edit state: State,
+  target: Node,
+  event: Event,
+  handle: Handler<State, Node, Event, Listener, E>,
+) -> Outcome fails Cycle | E {
+  planned = plan_visits(@listeners, route_to(target, node => @parent_of(state, node)))
+  var outcome = Outcome {}
+  for at, visit in planned {
+    if outcome.is_stopped and not is_same_place(planned[at - 1], visit) { break }
+    response = handle(edit state, edit self, event, visit)
+    if response.stops { outcome.is_stopped = true }
+    if response.prevents { outcome.is_prevented = true }
+  }
+
+  outcome
+}
+
+fn is_same_place<Node: Key + Copy + Owned, Listener: Copy + Owned>(
+  a: Visit<Node, Listener>,
+  b: Visit<Node, Listener>,
+) -> Bool {
+  a.node == b.node and a.phase == b.phase
+}

@@ -1,15 +1,15 @@
 // Finds the nodes that an event passes on its way to a target.
 
-// The parent function led in a circle, so there's no root to start from. `node` is on that circle.
-pub data Cycle<Node: Key + Copy + Owned> { node: Node }
+// The parent function led in a circle, so there's no root to start from.
+pub data Cycle {}
 
-pub Cycle<Node: Key + Copy + Owned> is Shown {
+pub Cycle is Shown {
   fn text(self) -> Text { "a node is its own ancestor" }
 }
 
 // Returns the target's ancestors from the root down, and then the target itself.
 pub fn route_to<Node: Key + Copy + Owned>(target: Node, parent_of: fn(Node) -> Node?) -> List<Node>
-    fails Cycle<Node> {
+    fails Cycle {
   claim if succeeds {
     result.size > 0 and parent_of(result[0]) is none and result[result.size - 1] == target
   }
@@ -25,7 +25,7 @@ pub fn route_to<Node: Key + Copy + Owned>(target: Node, parent_of: fn(Node) -> N
 
     // This is Floyd's test. A walk that has entered a circle soon meets the node at half its own
     // length, so it needs no set of the nodes that it has seen, and no limit on depth.
-    if parent == nodes[nodes.size / 2] { fail Cycle { node: parent } }
+    if parent == nodes[nodes.size / 2] { fail Cycle {} }
     nodes.push(parent)
   }
 

@@ -14,13 +14,10 @@ test "a circle of any size is found, however far from the target" {
   tail = each(0..12)
   circle = each(1..12)
   var steps = 0
-  _ = route_to(0, node => {
+  expect route_to(0, node => {
     steps += 1
     if node + 1 < tail + circle { node + 1 } else { tail }
-  }) catch cycle {
-    expect cycle.node >= tail and steps <= 2 * (tail + circle)
-    return
-  }
+  }) fails Cycle {}
 
-  expect false
+  expect steps <= 2 * (tail + circle)
 }
