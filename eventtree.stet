@@ -28,7 +28,7 @@ pub data Outcome { is_stopped: Bool = false, is_prevented: Bool = false }
 
 pub type Router<State, Node: Key + Copy + Owned, Event: Owned, Listener: Copy + Owned> {
   parent_of: fn(State, Node) -> Node?,
-  listeners: Listeners<Node, Listener>,
+  listeners: Listeners<State, Node, Listener>,
 }
 
 // Does what a listener stands for. It may change the state, and add or remove listeners.
@@ -56,6 +56,20 @@ pub fn Router.listen(
   @listeners.add(node, listener, phase)
 }
 
+// Adds a listener on behalf of a node's descendants, present and future. It hears an event once, if
+// the target or a node between the two passes `test`, and the visit's `subject` is the passing node
+// that's nearest to the target. `test` is a named function, which may have some of its arguments
+// filled in, as in `has_class(_, _, "row")`.
+pub fn Router.delegate(
+  edit self,
+  node: Node,
+  take test: fn(State, Node) -> Bool,
+  take listener: Listener,
+  phase: Phase = :bubble,
+) -> ignorable ListenerId<Node> {
+  @listeners.add(node, listener, phase, test)
+}
+
 // Removes a listener, and returns whether it was still there.
 pub fn Router.unlisten(edit self, id: ListenerId<Node>) -> ignorable Bool { @listeners.remove(id) }
 
@@ -64,8 +78,8 @@ pub fn Router.unlisten(edit self, id: ListenerId<Node>) -> ignorable Bool { @lis
 pub fn Router.forget(edit self, node: Node) { @listeners.remove_all(node) }
 
 // Sends an event from the root down to the target and back up, and calls `handle` for each listener
-// on the way. The route and its listeners are fixed before the first call. If a call fails, the
-// event goes no further, and what the handler has changed stays changed.
+// on the way. The route, its listeners and their subjects are fixed before the first call. If a
+// call fails, the event goes no further, and what the handler has changed stays changed.
 pub fn Router.dispatch<State, Node, Event, Listener, E>(
   edit self,
   edit state: State,
@@ -73,7 +87,7 @@ pub fn Router.dispatch<State, Node, Event, Listener, E>(
   event: Event,
   handle: Handler<State, Node, Event, Listener, E>,
 ) -> Outcome fails Cycle | E {
-  planned = plan_visits(@listeners, route_to(target, node => @parent_of(state, node)))
+  planned = plan_visits(@listeners, state, route_to(target, node => @parent_of(state, node)))
   var outcome = Outcome {}
   for at, visit in planned {
     if outcome.is_stopped and not is_same_place(planned[at - 1], visit) { break }

@@ -9,20 +9,24 @@ pub type ListenerId<Node: Key + Copy + Owned> { pub readonly node: Node, serial:
 
 ListenerId is Equal
 
-pub data Entry<Node: Key + Copy + Owned, Listener: Copy + Owned> {
+// Says whether an ancestor listens on behalf of this descendant.
+pub type Test<State, Node> = fn(State, Node) -> Bool
+
+pub data Entry<State, Node: Key + Copy + Owned, Listener: Copy + Owned> {
   id: ListenerId<Node>,
   listener: Listener,
   phase: Phase,
+  test: Test<State, Node>?,  // Only a delegated listener has one.
 }
 
-pub type Listeners<Node: Key + Copy + Owned, Listener: Copy + Owned> {
-  by_node: Map<Node, List<Entry<Node, Listener>>> = Map(),
+pub type Listeners<State, Node: Key + Copy + Owned, Listener: Copy + Owned> {
+  by_node: Map<Node, List<Entry<State, Node, Listener>>> = Map(),
   next_serial: Int = 0,
 }
 
-pub fn Listeners.new() -> Listeners<Node, Listener> { Listeners {} }
+pub fn Listeners.new() -> Listeners<State, Node, Listener> { Listeners {} }
 
-pub fn Listeners.on(self, node: Node) -> [Entry<Node, Listener>] {
+pub fn Listeners.on(self, node: Node) -> [Entry<State, Node, Listener>] {
   if @by_node.get(node) is some(entries) { entries } else { [] }
 }
 
@@ -31,10 +35,11 @@ pub fn Listeners.add(
   node: Node,
   take listener: Listener,
   phase: Phase,
+  take test: Test<State, Node>? = none,
 ) -> ListenerId<Node> {
   id = ListenerId { node, serial: @next_serial }
   @next_serial += 1
-  @by_node.get_or_insert(node, []).push(Entry { id, listener, phase })
+  @by_node.get_or_insert(node, []).push(Entry { id, listener, phase, test })
   id
 }
 

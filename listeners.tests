@@ -3,7 +3,7 @@ fn Listeners.values_on(self, node: Node) -> List<Listener> {
 }
 
 test "removing a listener keeps the others in order" {
-  var listeners = Listeners<Text, Int>.new()
+  var listeners = Listeners<(), Text, Int>.new()
   first = listeners.add("door", 1, :bubble)
   _ = listeners.add("door", 2, :capture)
   _ = listeners.add("door", 3, :bubble)
@@ -13,7 +13,7 @@ test "removing a listener keeps the others in order" {
 }
 
 test "an old id doesn't remove a later listener" {
-  var listeners = Listeners<Text, Int>.new()
+  var listeners = Listeners<(), Text, Int>.new()
   stale = listeners.add("door", 1, :bubble)
   listeners.remove_all("door")
   _ = listeners.add("door", 1, :bubble)
@@ -21,7 +21,7 @@ test "an old id doesn't remove a later listener" {
 }
 
 test "a node with no listeners left takes no memory" {
-  var listeners = Listeners<Int, Int>.new()
+  var listeners = Listeners<(), Int, Int>.new()
   for node in 0..100 { expect listeners.remove(listeners.add(node, 0, :bubble)) }
   expect listeners.by_node.is_empty()
 }

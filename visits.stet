@@ -1,41 +1,78 @@
 // Works out who will hear an event, before anyone does. A handler can then change the tree and the
 // listeners freely, since nothing looks at them again until the next event.
 
-import ./listeners { ListenerId, Listeners, Phase }
+import ./listeners { Entry, ListenerId, Listeners, Phase }
 
 // One listener's turn to hear an event.
 pub data Visit<Node: Key + Copy + Owned, Listener: Copy + Owned> {
   listener: Listener,
   id: ListenerId<Node>,
   phase: Phase,
-  node: Node,    // The node that the listener is on.
-  target: Node,  // The node that the event was sent to.
+  node: Node,     // The node that the listener is on.
+  subject: Node,  // The descendant that passed a delegated listener's test, or else `node`.
+  target: Node,   // The node that the event was sent to.
 }
 
 // Lists the visits of an event that goes down a route and back up.
-pub fn plan_visits<Node: Key + Copy + Owned, Listener: Copy + Owned>(
-  listeners: Listeners<Node, Listener>,
+pub fn plan_visits<State, Node: Key + Copy + Owned, Listener: Copy + Owned>(
+  listeners: Listeners<State, Node, Listener>,
+  state: State,
   route: [Node],
 ) -> List<Visit<Node, Listener>> {
   var visits = List<Visit<Node, Listener>>()
-  for depth in 0..route.size { add_visits(edit visits, listeners, route, depth, :capture) }
-  for depth in reverse 0..route.size { add_visits(edit visits, listeners, route, depth, :bubble) }
+  for depth in 0..route.size {
+    add_visits(edit visits, listeners, state, route[depth..], :capture)
+  }
+
+  for depth in reverse 0..route.size {
+    add_visits(edit visits, listeners, state, route[depth..], :bubble)
+  }
+
   visits
 }
 
-fn add_visits<Node: Key + Copy + Owned, Listener: Copy + Owned>(
+// Adds one node's visits for one phase. `path` leads from that node down to the target.
+fn add_visits<State, Node: Key + Copy + Owned, Listener: Copy + Owned>(
   edit visits: List<Visit<Node, Listener>>,
-  listeners: Listeners<Node, Listener>,
-  route: [Node],
-  depth: Int,
+  listeners: Listeners<State, Node, Listener>,
+  state: State,
+  path: [Node],
   phase: Phase,
 ) {
-  require 0 <= depth < route.size
+  require path.size > 0
 
-  node = route[depth]
-  target = route[route.size - 1]
-  for entry in listeners.on(node) {
+  for entry in listeners.on(path[0]) {
     if entry.phase != phase { continue }
-    visits.push(Visit { listener: entry.listener, id: entry.id, phase, node, target })
+    at = find_subject(entry, state, path) else continue
+    visits.push(visit_for(entry, path[at], path[path.size - 1]))
+  }
+}
+
+// Returns where on the path a listener's subject is, or none if no descendant passes its test.
+fn find_subject<State, Node: Key + Copy + Owned, Listener: Copy + Owned>(
+  entry: Entry<State, Node, Listener>,
+  state: State,
+  path: [Node],
+) -> Int? {
+  test = entry.test else return 0
+  for at in reverse 1..path.size {
+    if test(state, path[at]) { return at }
+  }
+
+  none
+}
+
+fn visit_for<State, Node: Key + Copy + Owned, Listener: Copy + Owned>(
+  entry: Entry<State, Node, Listener>,
+  subject: Node,
+  target: Node,
+) -> Visit<Node, Listener> {
+  Visit {
+    listener: entry.listener,
+    id: entry.id,
+    phase: entry.phase,
+    node: entry.id.node,
+    subject,
+    target,
   }
 }

@@ -1,11 +1,5 @@
 import eventtree { Cycle, Outcome, Response }
-import ./screen { Refused, Screen, ScreenRouter, handle, new_screen, parent_of }
-
-// Clicks a node, and returns what the listeners heard.
-fn click(edit screen: Screen, edit router: ScreenRouter, target: Text) -> Text {
-  _ = router.dispatch(edit screen, target, "click", handle)
-  screen.news()
-}
+import ./screen { Refused, ScreenRouter, click, handle, new_screen, parent_of }
 
 test "an event goes down to its target and back up, and nowhere else" {
   var screen = new_screen(), router = ScreenRouter.new(parent_of)

@@ -31,6 +31,17 @@ pub fn new_screen() -> Screen {
 
 pub fn parent_of(screen: Screen, node: Text) -> Text? { screen.parents.get(node) }
 
+// A test for delegation, which like most needs the node to be still in the tree.
+pub fn is_named(screen: Screen, node: Text, prefix: Str) -> Bool {
+  screen.parents.has(node) and node.starts_with(prefix)
+}
+
+// Clicks a node, and returns what the listeners heard.
+pub fn click(edit screen: Screen, edit router: ScreenRouter, target: Text) -> Text {
+  _ = router.dispatch(edit screen, target, "click", handle)
+  screen.news()
+}
+
 // Returns what has been heard since the last call.
 pub fn Screen.news(edit self) -> Text { replace(edit @heard, []).join(", ") }
 
@@ -40,7 +51,7 @@ pub fn handle(
   event: Text,
   visit: Visit<Text, Action>,
 ) -> Response {
-  screen.heard.push(if visit.listener is :say(words) { words } else { "{event} {visit.node}" })
+  screen.heard.push(if visit.listener is :say(words) { words } else { "{event} {visit.subject}" })
   match visit.listener {
     :say(_) => {}
     :answer(response) => return response
