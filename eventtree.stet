@@ -29,9 +29,11 @@ pub data Outcome { is_stopped: Bool = false, is_prevented: Bool = false }
 pub type Router<State, Node: Key + Copy + Owned, Event: Owned, Listener: Copy + Owned> {
   parent_of: fn(State, Node) -> Node?,
   listeners: Listeners<State, Node, Listener>,
+  posted: Deque<(Node, Event)> = Deque(),
 }
 
-// Does what a listener stands for. It may change the state, and add or remove listeners.
+// Does what a listener stands for. It may change the state, add or remove listeners, and post
+// follow-up events.
 pub type Handler<State, Node: Key + Copy + Owned, Event: Owned, Listener: Copy + Owned, E> = fn(
   edit State,
   edit Router<State, Node, Event, Listener>,
@@ -98,6 +100,15 @@ pub fn Router.dispatch<State, Node, Event, Listener, E>(
 
   outcome
 }
+
+// Queues an event for `next_posted`. A handler's follow-up then waits until the current event, and
+// whatever you do as its default, have finished.
+pub fn Router.post(edit self, take target: Node, take event: Event) {
+  @posted.push_back((target, event))
+}
+
+// Takes the oldest posted event off the queue, with its target, for you to dispatch.
+pub fn Router.next_posted(edit self) -> (Node, Event)? { @posted.pop_front() }
 
 fn is_same_place<Node: Key + Copy + Owned, Listener: Copy + Owned>(
   a: Visit<Node, Listener>,

@@ -10,6 +10,8 @@ pub type Action =
   | remove(Text)
   | move(Text, Text)
   | add_listener(Text)
+  | post(Text)
+  | echo(Text)
   | once
   | refuse
 
@@ -61,6 +63,8 @@ pub fn handle(
     }
     :move(node, parent) => screen.parents[node] = parent
     :add_listener(node) => router.listen(node, :say("new"))
+    :post(node) => router.post(node, "posted")
+    :echo(node) => _ = router.dispatch(edit screen, node, "echo", handle)
     :once => router.unlisten(visit.id)
     :refuse => fail Refused {}
   }

@@ -1,0 +1,42 @@
+import ./screen { ScreenRouter, click, handle, new_screen, parent_of }
+
+test "follow-ups wait for the current event, and go first in, first out" {
+  var screen = new_screen(), router = ScreenRouter.new(parent_of)
+  router.listen("button", :post("menu"))
+  router.listen("row 1", :post("row 2"))
+  router.listen("menu", :post("window"))
+  router.listen("row 2", :answer(:stop))
+  router.post("button", "click")
+  while router.next_posted() is some((target, event)) {
+    _ = router.dispatch(edit screen, target, event, handle)
+    screen.heard.push("done {target}")
+  }
+
+  expect screen.heard == [
+    "click button", "click row 1", "done button",
+    "posted menu", "done menu",
+    "posted row 2", "done row 2",
+    "done window",
+  ]
+}
+
+test "a follow-up takes the route that its target has by then" {
+  var screen = new_screen(), router = ScreenRouter.new(parent_of)
+  router.listen("list", :post("row 2"))
+  router.listen("list", :move("row 2", "menu"))
+  router.listen("menu", :say("menu"))
+  expect click(edit screen, edit router, "list") == "click list, click list"
+  (target, event) = try router.next_posted()
+  _ = router.dispatch(edit screen, target, event, handle)
+  expect screen.news() == "menu" and router.next_posted() is none
+}
+
+test "a handler can dispatch at once, and a stop there doesn't stop its own event" {
+  var screen = new_screen(), router = ScreenRouter.new(parent_of)
+  router.listen("button", :echo("menu"))
+  router.listen("menu", :answer(:stop_and_prevent))
+  router.listen("window", :say("window"))
+  outcome = router.dispatch(edit screen, "button", "click", handle)
+  expect not outcome.is_stopped and not outcome.is_prevented
+  expect screen.news() == "click button, echo menu, window"
+}
