@@ -5,9 +5,11 @@
 
 pub module
 
+part tracker
+
 import ./listeners { Listeners }
-import ./route { route_to }
-import ./visits { plan_visits }
+import ./route { route_to, shared_size }
+import ./visits { Arrival, plan_arrivals, plan_visits }
 
 pub type Cycle = route.Cycle
 pub type ListenerId<Node: Key + Copy + Owned> = listeners.ListenerId<Node>

@@ -32,3 +32,13 @@ pub fn route_to<Node: Key + Copy + Owned>(target: Node, parent_of: fn(Node) -> N
   nodes.reverse()
   nodes
 }
+
+// Returns how many nodes two routes share before they part.
+pub fn shared_size<Node: Key>(a: [Node], b: [Node]) -> Size {
+  claim result <= min(a.size, b.size) and every i in 0..result { a[i] == b[i] }
+  claim result == min(a.size, b.size) or a[result] != b[result]
+
+  var size = 0
+  while size < a.size and size < b.size and a[size] == b[size] { size += 1 }
+  size
+}

@@ -10,7 +10,7 @@ pub data Visit<Node: Key + Copy + Owned, Listener: Copy + Owned> {
   phase: Phase,
   node: Node,     // The node that the listener is on.
   subject: Node,  // The descendant that passed a delegated listener's test, or else `node`.
-  target: Node,   // The node that the event was sent to.
+  target: Node,   // The node that the event was sent to, or that's being entered or left.
 }
 
 // Lists the visits of an event that goes down a route and back up.
@@ -60,6 +60,45 @@ fn find_subject<State, Node: Key + Copy + Owned, Listener: Copy + Owned>(
   }
 
   none
+}
+
+// A listener's turn to hear that the node at some depth of a route has been entered.
+pub data Arrival<Node: Key + Copy + Owned, Listener: Copy + Owned> {
+  depth: Size,
+  visit: Visit<Node, Listener>,
+}
+
+// Lists the arrivals at each node of a route but the first `kept`, outermost first.
+pub fn plan_arrivals<State, Node: Key + Copy + Owned, Listener: Copy + Owned>(
+  listeners: Listeners<State, Node, Listener>,
+  state: State,
+  route: [Node],
+  kept: Size,
+) -> List<Arrival<Node, Listener>> {
+  var arrivals = List<Arrival<Node, Listener>>()
+  if kept >= route.size { return arrivals }
+
+  // The delegated listeners above `node`. Looking them up afresh would take depth squared steps.
+  var above = List<read Entry<State, Node, Listener>>()
+  for depth, node in route {
+    if depth >= kept {
+      for entry in above {
+        if entry.test is some(test) and test(state, node) {
+          arrivals.push(Arrival { depth, visit: visit_for(entry, node, node) })
+        }
+      }
+    }
+
+    for entry in listeners.on(node) {
+      if entry.test is not none {
+        above.push(entry)
+      } else if depth >= kept {
+        arrivals.push(Arrival { depth, visit: visit_for(entry, node, node) })
+      }
+    }
+  }
+
+  arrivals
 }
 
 fn visit_for<State, Node: Key + Copy + Owned, Listener: Copy + Owned>(

@@ -1,0 +1,79 @@
+// Turns the moves of a pointer or a focus into enters and leaves.
+
+part of eventtree
+
+// Follows one pointer or focus, which is inside its target and all of that node's ancestors. Use a
+// Tracker for each, with events that tell them apart.
+//
+// An enter goes to the node's own listeners, and to each delegated listener above it whose test the
+// node passes. The node's leave goes to exactly those, even if the node or the listener has been
+// removed by then. Neither event bubbles, and the handler's response to them is ignored.
+pub type Tracker<Node: Key + Copy + Owned, Event: Owned, Listener: Copy + Owned> {
+  enter: Event,
+  leave: Event,
+  inside: List<Node> = [],  // From the root down, as the tree was when they were entered.
+  owed: List<Arrival<Node, Listener>> = [],  // The enters that have had no leave, oldest first.
+}
+
+// `enter` and `leave` are the events that the handler will be given.
+pub fn Tracker.new(take enter: Event, take leave: Event) -> Tracker<Node, Event, Listener> {
+  Tracker { enter, leave }
+}
+
+// Returns the innermost node that the tracker is inside, or none if it's clear.
+pub fn Tracker.target(self) -> Node? { @inside.last() }
+
+pub fn Tracker.is_inside(self, node: Node) -> Bool { @inside.has(node) }
+
+// Leaves the nodes that aren't on the target's route, innermost first, and then enters the new
+// ones, outermost first. A node that has been moved is left and entered again. All of that is fixed
+// before the first call of `handle`, so after changing the tree, move again to catch up.
+//
+// A call that fails still counts as delivered. The tracker then stays at the last node that the two
+// routes share, and its next move or clear begins with the leaves that are owed below that.
+pub fn Tracker.move_to<Node, Event, Listener, State, E>(
+  edit self,
+  edit state: State,
+  edit router: Router<State, Node, Event, Listener>,
+  target: Node,
+  handle: Handler<State, Node, Event, Listener, E>,
+) fails Cycle | E {
+  nodes = route_to(target, node => router.parent_of(state, node))
+  kept = shared_size(@inside, nodes)
+  arrivals = plan_arrivals(router.listeners, state, nodes, kept)
+  @leave_below(kept, edit state, edit router, handle)
+  for arrival in arrivals {
+    // This comes first, so that the leave is owed even if the handler fails.
+    @owed.push(arrival)
+    _ = handle(edit state, edit router, @enter, arrival.visit)
+  }
+
+  @inside = nodes
+}
+
+// Delivers every leave that's still owed, innermost first, without looking at the tree. If the
+// handler fails, call it again for the rest.
+pub fn Tracker.clear<Node, Event, Listener, State, E>(
+  edit self,
+  edit state: State,
+  edit router: Router<State, Node, Event, Listener>,
+  handle: Handler<State, Node, Event, Listener, E>,
+) fails E {
+  @leave_below(0, edit state, edit router, handle)
+}
+
+// Leaves all but the outermost `kept` nodes.
+fn Tracker.leave_below<Node, Event, Listener, State, E>(
+  edit self,
+  kept: Size,
+  edit state: State,
+  edit router: Router<State, Node, Event, Listener>,
+  handle: Handler<State, Node, Event, Listener, E>,
+) fails E {
+  @inside.truncate(kept)
+  while @owed.last() is some(last) and last.depth >= kept {
+    // This comes first, so that the leave isn't repeated if the handler fails.
+    arrival = @owed.remove(@owed.size - 1)
+    _ = handle(edit state, edit router, @leave, arrival.visit)
+  }
+}
