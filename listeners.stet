@@ -23,10 +23,27 @@ pub type Listeners<State, Node: Key + Copy + Owned, Listener: Copy + Owned> {
   by_node: Map<Node, List<Entry<State, Node, Listener>>> = Map(),
   next_serial: Int = 0,
 }
+  claim every node, entries in @by_node {
+    every entry in entries { entry.id.node == node and entry.id.serial < @next_serial }
+  }
+  claim every _, entries in @by_node {
+    every i in 0..entries.size {
+      every j in 0..i { entries[j].id.serial < entries[i].id.serial }
+    }
+  }
 
-pub fn Listeners.new() -> Listeners<State, Node, Listener> { Listeners {} }
+pub fn Listeners.new() -> Listeners<State, Node, Listener> {
+  claim every node: Node { result.on(node).is_empty() }
+
+  Listeners {}
+}
 
 pub fn Listeners.on(self, node: Node) -> [Entry<State, Node, Listener>] {
+  claim every entry in result { entry.id.node == node }
+  claim every i in 0..result.size {
+    every j in 0..i { result[j].id != result[i].id }
+  }
+
   if @by_node.get(node) is some(entries) { entries } else { [] }
 }
 
@@ -37,6 +54,12 @@ pub fn Listeners.add(
   phase: Phase,
   take test: Test<State, Node>? = none,
 ) -> ListenerId<Node> {
+  claim identical(
+    @on(node),
+    (old self).on(node) + [Entry { id: result, listener: old listener, phase, test: old test }],
+  )
+  claim every other: Node { other == node or identical(@on(other), (old self).on(other)) }
+
   id = ListenerId { node, serial: @next_serial }
   @next_serial += 1
   @by_node.get_or_insert(node, []).push(Entry { id, listener, phase, test })
@@ -44,6 +67,12 @@ pub fn Listeners.add(
 }
 
 pub fn Listeners.remove(edit self, id: ListenerId<Node>) -> Bool {
+  claim result == (old self).on(id.node).any(entry => entry.id == id)
+  claim identical(@on(id.node), (old self).on(id.node).filter(entry => entry.id != id))
+  claim every other: Node {
+    other == id.node or identical(@on(other), (old self).on(other))
+  }
+
   edit entries = @by_node.get(id.node) else return false
   at = entries.find_where(entry => entry.id.serial == id.serial) else return false
   _ = entries.remove(at)
@@ -53,4 +82,9 @@ pub fn Listeners.remove(edit self, id: ListenerId<Node>) -> Bool {
   true
 }
 
-pub fn Listeners.remove_all(edit self, node: Node) { @by_node.swap_remove(node) }
+pub fn Listeners.remove_all(edit self, node: Node) {
+  claim @on(node).is_empty()
+  claim every other: Node { other == node or identical(@on(other), (old self).on(other)) }
+
+  @by_node.swap_remove(node)
+}

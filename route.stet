@@ -18,6 +18,8 @@ pub fn route_to<Node: Key + Copy + Owned>(target: Node, parent_of: fn(Node) -> N
     every i in 1..result.size { parent_of(result[i]) == result[i - 1] }
   }
 
+  claim if succeeds { is_distinct(result) }
+
   var nodes: List<Node> = [target]
   while parent_of(nodes[nodes.size - 1]) is some(parent) {
     invariant nodes.size > 0 and nodes[0] == target
@@ -31,6 +33,12 @@ pub fn route_to<Node: Key + Copy + Owned>(target: Node, parent_of: fn(Node) -> N
 
   nodes.reverse()
   nodes
+}
+
+pub spec fn is_distinct<Node: Equal + Exact>(nodes: [Node]) -> Bool {
+  every i in 0..nodes.size {
+    every j in 0..i { nodes[j] != nodes[i] }
+  }
 }
 
 // Returns how many nodes two routes share before they part.
