@@ -19,12 +19,24 @@ pub fn plan_visits<State, Node: Key + Copy + Owned, Listener: Copy + Owned>(
   state: State,
   route: [Node],
 ) -> List<Visit<Node, Listener>> {
+  claim identical(
+    result,
+    way_down(listeners, state, route, route.size) + way_up(listeners, state, route, 0),
+  )
+
   var visits = List<Visit<Node, Listener>>()
   for depth in 0..route.size {
+    invariant identical(visits, way_down(listeners, state, route, depth))
+
     add_visits(edit visits, listeners, state, route[depth..], :capture)
   }
 
   for depth in reverse 0..route.size {
+    invariant identical(
+      visits,
+      way_down(listeners, state, route, route.size) + way_up(listeners, state, route, depth),
+    )
+
     add_visits(edit visits, listeners, state, route[depth..], :bubble)
   }
 
@@ -40,8 +52,12 @@ fn add_visits<State, Node: Key + Copy + Owned, Listener: Copy + Owned>(
   phase: Phase,
 ) {
   require path.size > 0
+  claim identical(visits, old visits + turns(listeners.on(path[0]), state, path, phase))
 
-  for entry in listeners.on(path[0]) {
+  entries = listeners.on(path[0])
+  for done, entry in entries {
+    invariant identical(visits, old visits + turns(entries[..done], state, path, phase))
+
     if entry.phase != phase { continue }
     at = find_subject(entry, state, path) else continue
     visits.push(visit_for(entry, path[at], path[path.size - 1]))
@@ -54,6 +70,17 @@ fn find_subject<State, Node: Key + Copy + Owned, Listener: Copy + Owned>(
   state: State,
   path: [Node],
 ) -> Int? {
+  claim if entry.test is none { result == 0 }
+  claim if entry.test is some(test) {
+    if result is some(at) {
+      0 < at < path.size
+        and test(state, path[at])
+        and every nearer in at + 1..path.size { not test(state, path[nearer]) }
+    } else {
+      every at in 1..path.size { not test(state, path[at]) }
+    }
+  }
+
   test = entry.test else return 0
   for at in reverse 1..path.size {
     if test(state, path[at]) { return at }
@@ -114,4 +141,56 @@ fn visit_for<State, Node: Key + Copy + Owned, Listener: Copy + Owned>(
     subject,
     target,
   }
+}
+
+// The claims above are written in terms of these definitions, which are never compiled.
+
+// The capture visits of the outermost `count` nodes, from the root down.
+pub spec fn way_down<State, Node: Key + Copy + Owned, Listener: Copy + Owned>(
+  listeners: Listeners<State, Node, Listener>,
+  state: State,
+  route: [Node],
+  count: Int,
+) -> [Visit<Node, Listener>] {
+  if not 0 < count <= route.size { return [] }
+  way_down(listeners, state, route, count - 1)
+    + turns(listeners.on(route[count - 1]), state, route[count - 1..], :capture)
+}
+
+// The bubble visits from the target up to the node at `depth`.
+pub spec fn way_up<State, Node: Key + Copy + Owned, Listener: Copy + Owned>(
+  listeners: Listeners<State, Node, Listener>,
+  state: State,
+  route: [Node],
+  depth: Int,
+) -> [Visit<Node, Listener>] {
+  decreases route.size - depth
+
+  if not 0 <= depth < route.size { return [] }
+  way_up(listeners, state, route, depth + 1)
+    + turns(listeners.on(route[depth]), state, route[depth..], :bubble)
+}
+
+// A visit for each of these listeners of `path[0]` that's in the phase and has a subject.
+pub spec fn turns<State, Node: Key + Copy + Owned, Listener: Copy + Owned>(
+  entries: [Entry<State, Node, Listener>],
+  state: State,
+  path: [Node],
+  phase: Phase,
+) -> [Visit<Node, Listener>] {
+  if entries.size == 0 or path.size == 0 { return [] }
+  earlier = turns(entries[..entries.size - 1], state, path, phase)
+  entry = entries[entries.size - 1]
+  if entry.phase != phase { return earlier }
+  at = find_subject(entry, state, path) else return earlier
+  earlier + [
+    Visit {
+      listener: entry.listener,
+      id: entry.id,
+      phase,
+      node: path[0],
+      subject: path[at],
+      target: path[path.size - 1],
+    },
+  ]
 }
