@@ -5,7 +5,7 @@
 
 pub module
 
-part tracker
+part delivery, tracker
 
 import ./listeners { Listeners }
 import ./route { route_to, shared_size }
@@ -92,15 +92,7 @@ pub fn Router.dispatch<State, Node, Event, Listener, E>(
   handle: Handler<State, Node, Event, Listener, E>,
 ) -> Outcome fails Cycle | E {
   planned = plan_visits(@listeners, state, route_to(target, node => @parent_of(state, node)))
-  var outcome = Outcome {}
-  for at, visit in planned {
-    if outcome.is_stopped and not is_same_place(planned[at - 1], visit) { break }
-    response = handle(edit state, edit self, event, visit)
-    if response.stops { outcome.is_stopped = true }
-    if response.prevents { outcome.is_prevented = true }
-  }
-
-  outcome
+  deliver(planned, visit => handle(edit state, edit self, event, visit))
 }
 
 // Queues an event for `next_posted`. A handler's follow-up then waits until the current event, and
@@ -111,10 +103,3 @@ pub fn Router.post(edit self, take target: Node, take event: Event) {
 
 // Takes the oldest posted event off the queue, with its target, for you to dispatch.
 pub fn Router.next_posted(edit self) -> (Node, Event)? { @posted.pop_front() }
-
-fn is_same_place<Node: Key + Copy + Owned, Listener: Copy + Owned>(
-  a: Visit<Node, Listener>,
-  b: Visit<Node, Listener>,
-) -> Bool {
-  a.node == b.node and a.phase == b.phase
-}
