@@ -9,7 +9,7 @@ part delivery, tracker
 
 import ./listeners { Listeners }
 import ./route { route_to, shared_size }
-import ./visits { Arrival, plan_arrivals, plan_visits }
+import ./visits { Arrival, has_no_repeats, is_outermost_first, plan_arrivals, plan_visits }
 
 pub type Cycle = route.Cycle
 pub type ListenerId<Node: Key + Copy + Owned> = listeners.ListenerId<Node>

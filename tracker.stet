@@ -14,6 +14,12 @@ pub type Tracker<Node: Key + Copy + Owned, Event: Owned, Listener: Copy + Owned>
   inside: List<Node> = [],  // From the root down, as the tree was when they were entered.
   owed: List<Arrival<Node, Listener>> = [],  // The enters that have had no leave, oldest first.
 }
+  // No listener has had two enters for a node without a leave between them.
+  claim has_no_repeats(@owed)
+  claim is_outermost_first(@owed)
+  claim every arrival in @owed {
+    if arrival.depth < @inside.size { arrival.visit.subject == @inside[arrival.depth] }
+  }
 
 // `enter` and `leave` are the events that the handler will be given.
 pub fn Tracker.new(take enter: Event, take leave: Event) -> Tracker<Node, Event, Listener> {
@@ -45,7 +51,7 @@ pub fn Tracker.move_to<Node, Event, Listener, State, E>(
   for arrival in arrivals {
     // This comes first, so that the leave is owed even if the handler fails.
     @owed.push(arrival)
-    _ = handle(edit state, edit router, @enter, arrival.visit)
+    @send_enter(arrival.visit, edit state, edit router, handle)
   }
 
   @inside = nodes
@@ -59,6 +65,8 @@ pub fn Tracker.clear<Node, Event, Listener, State, E>(
   edit router: Router<State, Node, Event, Listener>,
   handle: Handler<State, Node, Event, Listener, E>,
 ) fails E {
+  claim if succeeds { @owed.is_empty() and @target() is none }
+
   @leave_below(0, edit state, edit router, handle)
 }
 
@@ -70,10 +78,44 @@ fn Tracker.leave_below<Node, Event, Listener, State, E>(
   edit router: Router<State, Node, Event, Listener>,
   handle: Handler<State, Node, Event, Listener, E>,
 ) fails E {
+  claim @inside == (old @inside).first_items(kept)
+  claim @owed.size <= old @owed.size and identical(@owed, (old @owed)[..@owed.size])
+  claim if succeeds {
+    every arrival in @owed { arrival.depth < kept }
+  }
+
+  claim Tracker.send_leave.calls.size == old @owed.size - @owed.size except [handle]
+  claim before Tracker<Node, Event, Listener>.send_leave<State>(_, visit, _, _, _) {
+    sent = Tracker.send_leave.calls.size
+    sent < old @owed.size and identical(visit, (old @owed)[old @owed.size - 1 - sent].visit)
+  } except [handle]
+
   @inside.truncate(kept)
   while @owed.last() is some(last) and last.depth >= kept {
     // This comes first, so that the leave isn't repeated if the handler fails.
     arrival = @owed.remove(@owed.size - 1)
-    _ = handle(edit state, edit router, @leave, arrival.visit)
+    @send_leave(arrival.visit, edit state, edit router, handle)
   }
+}
+
+// A claim can't ask about the calls of a parameter, so the handler is called through these two.
+
+fn Tracker.send_enter<Node, Event, Listener, State, E>(
+  self,
+  visit: Visit<Node, Listener>,
+  edit state: State,
+  edit router: Router<State, Node, Event, Listener>,
+  handle: Handler<State, Node, Event, Listener, E>,
+) fails E {
+  _ = handle(edit state, edit router, @enter, visit)
+}
+
+fn Tracker.send_leave<Node, Event, Listener, State, E>(
+  self,
+  visit: Visit<Node, Listener>,
+  edit state: State,
+  edit router: Router<State, Node, Event, Listener>,
+  handle: Handler<State, Node, Event, Listener, E>,
+) fails E {
+  _ = handle(edit state, edit router, @leave, visit)
 }

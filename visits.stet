@@ -2,6 +2,7 @@
 // listeners freely, since nothing looks at them again until the next event.
 
 import ./listeners { Entry, ListenerId, Listeners, Phase }
+import ./route { is_distinct }
 
 // One listener's turn to hear an event.
 pub data Visit<Node: Key + Copy + Owned, Listener: Copy + Owned> {
@@ -102,30 +103,50 @@ pub fn plan_arrivals<State, Node: Key + Copy + Owned, Listener: Copy + Owned>(
   route: [Node],
   kept: Size,
 ) -> List<Arrival<Node, Listener>> {
+  claim every arrival in result {
+    kept <= arrival.depth < route.size and arrival.visit.subject == route[arrival.depth]
+  }
+
+  claim if is_distinct(route) { has_no_repeats(result) }
+  claim is_outermost_first(result)
+
   var arrivals = List<Arrival<Node, Listener>>()
   if kept >= route.size { return arrivals }
 
   // The delegated listeners above `node`. Looking them up afresh would take depth squared steps.
-  var above = List<read Entry<State, Node, Listener>>()
+  var above = List<Entry<State, Node, Listener>>()
   for depth, node in route {
-    if depth >= kept {
-      for entry in above {
-        if entry.test is some(test) and test(state, node) {
-          arrivals.push(Arrival { depth, visit: visit_for(entry, node, node) })
-        }
+    invariant every arrival in arrivals {
+      kept <= arrival.depth < depth and arrival.visit.subject == route[arrival.depth]
+    }
+
+    invariant is_outermost_first(arrivals)
+    invariant if is_distinct(route) { has_no_repeats(arrivals) and has_distinct_ids(above) }
+    invariant if is_distinct(route) {
+      every entry in above {
+        every lower in depth..route.size { entry.id.node != route[lower] }
       }
     }
 
-    for entry in listeners.on(node) {
-      if entry.test is not none {
-        above.push(entry)
-      } else if depth >= kept {
-        arrivals.push(Arrival { depth, visit: visit_for(entry, node, node) })
-      }
+    own = listeners.on(node)
+    if depth >= kept {
+      hearers =
+        above.filter(entry => passes(entry, state, node)) + own.filter(entry => entry.test is none)
+      arrivals.append(hearers.map(entry => Arrival { depth, visit: visit_for(entry, node, node) }))
     }
+
+    above.append(own.filter(entry => entry.test is not none))
   }
 
   arrivals
+}
+
+fn passes<State, Node: Key + Copy + Owned, Listener: Copy + Owned>(
+  entry: Entry<State, Node, Listener>,
+  state: State,
+  node: Node,
+) -> Bool {
+  entry.test is some(test) and test(state, node)
 }
 
 fn visit_for<State, Node: Key + Copy + Owned, Listener: Copy + Owned>(
@@ -193,4 +214,32 @@ pub spec fn turns<State, Node: Key + Copy + Owned, Listener: Copy + Owned>(
       target: path[path.size - 1],
     },
   ]
+}
+
+// No listener has two arrivals at one node.
+pub spec fn has_no_repeats<Node: Key + Copy + Owned, Listener: Copy + Owned>(
+  arrivals: [Arrival<Node, Listener>],
+) -> Bool {
+  every i in 0..arrivals.size {
+    every j in 0..i {
+      arrivals[j].visit.id != arrivals[i].visit.id
+        or arrivals[j].visit.subject != arrivals[i].visit.subject
+    }
+  }
+}
+
+pub spec fn is_outermost_first<Node: Key + Copy + Owned, Listener: Copy + Owned>(
+  arrivals: [Arrival<Node, Listener>],
+) -> Bool {
+  every i in 0..arrivals.size {
+    every j in 0..i { arrivals[j].depth <= arrivals[i].depth }
+  }
+}
+
+spec fn has_distinct_ids<State, Node: Key + Copy + Owned, Listener: Copy + Owned>(
+  entries: [Entry<State, Node, Listener>],
+) -> Bool {
+  every i in 0..entries.size {
+    every j in 0..i { entries[j].id != entries[i].id }
+  }
 }
