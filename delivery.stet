@@ -7,6 +7,8 @@ fn deliver<Node: Key + Copy + Owned, Listener: Copy + Owned, E>(
   planned: [Visit<Node, Listener>],
   call: fn(Visit<Node, Listener>) -> Response fails E,
 ) -> Outcome fails E {
+  claim fails == (notify failed _) except [call]
+
   // The visits are made in order, and none twice.
   claim before notify<Node, Listener>(visit, _) {
     notify.calls.size < planned.size and identical(visit, planned[notify.calls.size])

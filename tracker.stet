@@ -44,6 +44,43 @@ pub fn Tracker.move_to<Node, Event, Listener, State, E>(
   target: Node,
   handle: Handler<State, Node, Event, Listener, E>,
 ) fails Cycle | E {
+  claim if succeeds {
+    @target() == target and every arrival in @owed { @is_inside(arrival.visit.subject) }
+  }
+
+  claim fails
+    == (route_to failed _ or Tracker.send_leave failed _ or Tracker.send_enter failed _) except [
+      handle,
+    ]
+
+  // A move sends leaves that are owed, and then enters. Afterward, even if it failed, what's owed
+  // is the leaves that it didn't send and one for each of its enters.
+  claim before Tracker<Node, Event, Listener>.send_leave<State>(_, visit, _, _, _) {
+    (old self).is_owed_after(Tracker.send_leave.calls.size, visit)
+      and Tracker.send_enter never called
+  } except [handle]
+
+  claim {
+    unsent = old @owed.size - Tracker.send_leave.calls.size
+    unsent >= 0
+      and @owed.size == unsent + Tracker.send_enter.calls.size
+      and identical(@owed[..unsent], (old @owed)[..unsent])
+  } except [handle]
+
+  // An enter's leave is owed from the moment that it's sent, and for the rest of the move.
+  claim before Tracker<Node, Event, Listener>.send_enter<State>(then, visit, _, _, _) {
+    unsent = old @owed.size - Tracker.send_leave.calls.size
+    then.owed.size == unsent + Tracker.send_enter.calls.size + 1 and then.is_owed_after(0, visit)
+  } except [handle]
+
+  claim every Tracker<Node, Event, Listener>.send_enter<State>(then, _, _, _, _) returned _ {
+    identical(then.owed, @owed.first_items(then.owed.size))
+  } except [handle]
+
+  claim every Tracker<Node, Event, Listener>.send_enter<State>(then, _, _, _, _) failed {
+    identical(then.owed, @owed)
+  } except [handle]
+
   nodes = route_to(target, node => router.parent_of(state, node))
   kept = shared_size(@inside, nodes)
   arrivals = plan_arrivals(router.listeners, state, nodes, kept)
@@ -66,6 +103,16 @@ pub fn Tracker.clear<Node, Event, Listener, State, E>(
   handle: Handler<State, Node, Event, Listener, E>,
 ) fails E {
   claim if succeeds { @owed.is_empty() and @target() is none }
+  claim fails == (Tracker.send_leave failed _) except [handle]
+
+  // Each leave is sent once, or else is still owed.
+  claim before Tracker<Node, Event, Listener>.send_leave<State>(_, visit, _, _, _) {
+    (old self).is_owed_after(Tracker.send_leave.calls.size, visit)
+  } except [handle]
+
+  claim Tracker.send_leave.calls.size == old @owed.size - @owed.size except [handle]
+  claim identical(@owed, (old @owed).first_items(@owed.size))
+  claim Tracker.send_enter never called except [handle]
 
   @leave_below(0, edit state, edit router, handle)
 }
@@ -84,10 +131,10 @@ fn Tracker.leave_below<Node, Event, Listener, State, E>(
     every arrival in @owed { arrival.depth < kept }
   }
 
+  claim fails == (Tracker.send_leave failed _) except [handle]
   claim Tracker.send_leave.calls.size == old @owed.size - @owed.size except [handle]
   claim before Tracker<Node, Event, Listener>.send_leave<State>(_, visit, _, _, _) {
-    sent = Tracker.send_leave.calls.size
-    sent < old @owed.size and identical(visit, (old @owed)[old @owed.size - 1 - sent].visit)
+    (old self).is_owed_after(Tracker.send_leave.calls.size, visit)
   } except [handle]
 
   @inside.truncate(kept)
@@ -118,4 +165,9 @@ fn Tracker.send_leave<Node, Event, Listener, State, E>(
   handle: Handler<State, Node, Event, Listener, E>,
 ) fails E {
   _ = handle(edit state, edit router, @leave, visit)
+}
+
+// Whether this visit's leave is the next that's owed, once `sent` others have been delivered.
+spec fn Tracker.is_owed_after(self, sent: Int, visit: Visit<Node, Listener>) -> Bool {
+  0 <= sent < @owed.size and identical(visit, @owed[@owed.size - 1 - sent].visit)
 }
