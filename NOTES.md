@@ -16,3 +16,18 @@
 5. I never hear two enters or two leaves in a row for a node, nor a leave first.
 6. Once a pointer or focus is cleared, I've had a leave for every enter, even for removed nodes.
 7. An event costs no more because the rest of the tree is large or has many listeners.
+
+## Other rules
+- A node's delegated and plain listeners take their turns together, in the order they were added.
+- A node isn't its own descendant, so a delegated listener's own node is never put to its test.
+- Adding the same listener twice makes two listeners.
+- An event for a node with no parent, such as one removed since it was posted, visits only that node.
+- `forget` leaves alone the node's descendants, its posted events and the leaves that it's owed.
+- A handler may dispatch at once in place of posting. That event has its own route and outcome.
+- The package sets no limit on follow-ups, since the loop that takes them is the user's.
+- An enter reaches delegated listeners from the root down, and then the node's own, whatever their
+  phase. Leaves go in the opposite order.
+- A tracker sees changes to the tree only at its next move. A node whose ancestors have changed is
+  then left and entered again. One that stays on the route isn't, even if a test's answer has changed.
+- A handler's call that fails counts as delivered. After a failed move, the tracker is at the last
+  node that both routes share, and its next move or clear first sends the leaves owed below that.
