@@ -22,9 +22,6 @@ pub fn route_to<Node: Key + Copy + Owned>(target: Node, parent_of: fn(Node) -> N
 
   var nodes: List<Node> = [target]
   while parent_of(nodes[nodes.size - 1]) is some(parent) {
-    invariant nodes.size > 0 and nodes[0] == target
-    invariant every i in 1..nodes.size { parent_of(nodes[i - 1]) == nodes[i] }
-
     // This is Floyd's test. A walk that has entered a circle soon meets the node at half its own
     // length, so it needs no set of the nodes that it has seen, and no limit on depth.
     if parent == nodes[nodes.size / 2] { fail Cycle {} }

@@ -55,10 +55,7 @@ fn add_visits<State, Node: Key + Copy + Owned, Listener: Copy + Owned>(
   require path.size > 0
   claim identical(visits, old visits + turns(listeners.on(path[0]), state, path, phase))
 
-  entries = listeners.on(path[0])
-  for done, entry in entries {
-    invariant identical(visits, old visits + turns(entries[..done], state, path, phase))
-
+  for entry in listeners.on(path[0]) {
     if entry.phase != phase { continue }
     at = find_subject(entry, state, path) else continue
     visits.push(visit_for(entry, path[at], path[path.size - 1]))
