@@ -1,4 +1,5 @@
-import ./screen { ScreenRouter, click, handle, new_screen, parent_of }
+import eventtree { Tracker }
+import ./screen { Action, Refused, ScreenRouter, click, handle, is_named, new_screen, parent_of }
 
 test "follow-ups wait for the current event, and go first in, first out" {
   var screen = new_screen(), router = ScreenRouter.new(parent_of)
@@ -39,4 +40,23 @@ test "a handler can dispatch at once, and a stop there doesn't stop its own even
   outcome = router.dispatch(edit screen, "button", "click", handle)
   expect not outcome.is_stopped and not outcome.is_prevented
   expect screen.news() == "click button, echo menu, window"
+}
+
+test "a follow-up outlasts every other call, even one that fails" {
+  var screen = new_screen(), router = ScreenRouter.new(parent_of)
+  var pointer = Tracker<Text, Text, Action>.new("enter", "leave")
+  router.post("menu", "first")
+  router.unlisten(router.delegate("list", is_named(_, _, "row"), :once))
+  router.forget("menu")
+  router.listen("row 2", :post("row 1"))
+  router.listen("row 2", :refuse)
+  expect click(edit screen, edit router, "row 2") fails Refused {}
+  expect pointer.move_to(edit screen, edit router, "row 2", handle) fails Refused {}
+  expect pointer.clear(edit screen, edit router, handle) fails Refused {}
+  pointer.clear(edit screen, edit router, handle)
+
+  // The listener posts for the click, the enter and the leave.
+  expect router.next_posted() == ("menu", "first")
+  for _ in 0..3 { expect router.next_posted() == ("row 1", "posted") }
+  expect router.next_posted() is none
 }
