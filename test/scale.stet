@@ -1,34 +1,40 @@
-// Routes events through very deep, very wide and very crowded trees, and prints the times. If work
-// grew with the whole tree, or with the square of a route, any of these would take hours.
+// Routes events through very deep, very wide and very crowded trees, and fails if that's slow. Each
+// takes about a second. If work grew with the whole tree, with the user's state, with the queue or
+// with the square of a route, it would take hours.
 import eventtree { Response, Router, Tracker, Visit }
+import tasks
 
 const size = 1_000_000
+const cpu_limit = 60s
 
 type Event = click | enter | leave
 data Tally { clicks: Int = 0, enters: Int = 0, leaves: Int = 0 }
 data WrongTally { got: Tally, expected: Tally }
-type TallyRouter = Router<Tally, Int, Event, ()>
 
-fn parent_in_chain(_tally: Tally, node: Int) -> Int? {
+// The ballast is never read. It makes a copy of the state slow.
+data State { tally: Tally = Tally {}, ballast: List<Int> }
+type TallyRouter = Router<State, Int, Event, ()>
+
+fn parent_in_chain(_state: State, node: Int) -> Int? {
   if node > 1 { node - 1 } else { none }
 }
 
-fn parent_in_heap(_tally: Tally, node: Int) -> Int? {
+fn parent_in_heap(_state: State, node: Int) -> Int? {
   if node > 1 { node / 2 } else { none }
 }
 
-fn is_even(_tally: Tally, node: Int) -> Bool { node % 2 == 0 }
+fn is_even(_state: State, node: Int) -> Bool { node % 2 == 0 }
 
 fn count(
-  edit tally: Tally,
+  edit state: State,
   edit _router: TallyRouter,
   event: Event,
   _visit: Visit<Int, ()>,
 ) -> Response {
   match event {
-    :click => tally.clicks += 1
-    :enter => tally.enters += 1
-    :leave => tally.leaves += 1
+    :click => state.tally.clicks += 1
+    :enter => state.tally.enters += 1
+    :leave => state.tally.leaves += 1
   }
 
   :proceed
@@ -36,20 +42,27 @@ fn count(
 
 // Points at each target and clicks it, and then clears the pointer.
 fn exercise(name: Str, take router: TallyRouter, targets: [Int], clicks: Int, enters: Int) {
+  var state = State { ballast: List.filled(size, 0) }
+  var pointer = Tracker<Int, Event, ()>.new(:enter, :leave)
+  for node in 1..=size { router.post(node, :click) }
+
   start = Clock.monotonic()
-  var tally = Tally {}, pointer = Tracker<Int, Event, ()>.new(:enter, :leave)
   for target in targets {
-    pointer.move_to(edit tally, edit router, target, count)
-    _ = router.dispatch(edit tally, target, :click, count)
+    pointer.move_to(edit state, edit router, target, count)
+    _ = router.dispatch(edit state, target, :click, count)
   }
 
-  pointer.clear(edit tally, edit router, count)
+  pointer.clear(edit state, edit router, count)
   expected = Tally { clicks, enters, leaves: enters }
-  if tally != expected { fail WrongTally { got: tally, expected } }
+  if state.tally != expected { fail WrongTally { got: state.tally, expected } }
   Console.print("{name}: {Clock.monotonic() - start}")
 }
 
 fn main() {
+  tasks.isolated(limits: tasks.Limits { cpu: :total(cpu_limit) }, exercise_all)
+}
+
+fn exercise_all() {
   var deep = TallyRouter.new(parent_in_chain)
   for node in 1..=size { deep.listen(node, ()) }
   deep.delegate(1, is_even, ())
