@@ -32,7 +32,14 @@ pub type Router<State, Node: Key + Copy + Owned, Event: Owned, Listener: Copy + 
   parent_of: fn(State, Node) -> Node?,
   listeners: Listeners<State, Node, Listener>,
   posted: Deque<(Node, Event)> = Deque(),
+
+  // What `post` has been given and `next_posted` hasn't yet returned. Only those two write it.
+  waiting: ProofOnly<List<(Node, Event)>> = proof_only([]),
 }
+  // No follow-up is lost, repeated or reordered, by a router's calls or by a tracker's.
+  claim @posted.size == @waiting.size
+  claim every i in 0..@waiting.size { identical(@posted[i], @waiting[i]) }
+  claim every pub method except [post, next_posted, dispatch] { identical(@waiting, old @waiting) }
 
 // Does what a listener stands for. It may change the state, add or remove listeners, and post
 // follow-up events.
@@ -47,6 +54,8 @@ pub type Handler<State, Node: Key + Copy + Owned, Event: Owned, Listener: Copy +
 pub fn Router.new(
   take parent_of: fn(State, Node) -> Node?,
 ) -> Router<State, Node, Event, Listener> {
+  claim result.waiting.is_empty()
+
   Router { parent_of, listeners: Listeners.new() }
 }
 
@@ -91,6 +100,9 @@ pub fn Router.dispatch<State, Node, Event, Listener, E>(
   event: Event,
   handle: Handler<State, Node, Event, Listener, E>,
 ) -> Outcome fails Cycle | E {
+  claim never uses Router.post except [handle]
+  claim never uses Router.next_posted except [handle]
+
   planned = plan_visits(@listeners, state, route_to(target, node => @parent_of(state, node)))
   deliver(planned, visit => handle(edit state, edit self, event, visit))
 }
@@ -98,8 +110,20 @@ pub fn Router.dispatch<State, Node, Event, Listener, E>(
 // Queues an event for `next_posted`. A handler's follow-up then waits until the current event, and
 // whatever you do as its default, have finished.
 pub fn Router.post(edit self, take target: Node, take event: Event) {
+  claim identical(@waiting, old @waiting + [(target, event)])
+
+  @waiting = proof_only(@waiting + [(target, event)])
   @posted.push_back((target, event))
 }
 
 // Takes the oldest posted event off the queue, with its target, for you to dispatch.
-pub fn Router.next_posted(edit self) -> (Node, Event)? { @posted.pop_front() }
+pub fn Router.next_posted(edit self) -> (Node, Event)? {
+  claim if result is some(oldest) {
+    identical([oldest] + @waiting, old @waiting)
+  } else {
+    (old @waiting).is_empty() and @waiting.is_empty()
+  }
+
+  @waiting = proof_only(@waiting[min(1, @waiting.size)..])
+  @posted.pop_front()
+}

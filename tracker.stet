@@ -81,6 +81,9 @@ pub fn Tracker.move_to<Node, Event, Listener, State, E>(
     identical(then.owed, @owed)
   } except [handle]
 
+  claim never uses Router.post except [handle]
+  claim never uses Router.next_posted except [handle]
+
   nodes = route_to(target, node => router.parent_of(state, node))
   kept = shared_size(@inside, nodes)
   arrivals = plan_arrivals(router.listeners, state, nodes, kept)
@@ -113,6 +116,8 @@ pub fn Tracker.clear<Node, Event, Listener, State, E>(
   claim Tracker.send_leave.calls.size == old @owed.size - @owed.size except [handle]
   claim identical(@owed, (old @owed).first_items(@owed.size))
   claim Tracker.send_enter never called except [handle]
+  claim never uses Router.post except [handle]
+  claim never uses Router.next_posted except [handle]
 
   @leave_below(0, edit state, edit router, handle)
 }
