@@ -20,11 +20,32 @@ pub fn route_to<Node: Key + Copy + Owned>(target: Node, parent_of: fn(Node) -> N
 
   claim if succeeds { is_distinct(result) }
 
+  // A chain that reaches a root is never refused, and there's no other for it to return.
+  claim every chain: List<Node> {
+    if is_route(chain, target, parent_of) { succeeds and result == chain }
+  }
+
   var nodes: List<Node> = [target]
   while parent_of(nodes[nodes.size - 1]) is some(parent) {
+    invariant every chain: List<Node> {
+      if is_route(chain, target, parent_of) {
+        nodes.size <= chain.size
+          and every i in 0..nodes.size { nodes[i] == chain[chain.size - 1 - i] }
+      }
+    }
+
     // This is Floyd's test. A walk that has entered a circle soon meets the node at half its own
     // length, so it needs no set of the nodes that it has seen, and no limit on depth.
-    if parent == nodes[nodes.size / 2] { fail Cycle {} }
+    if parent == nodes[nodes.size / 2] {
+      prove every chain: List<Node> { not is_route(chain, target, parent_of) } by {
+        route_is_distinct(chain, target, parent_of)
+        prove chain[chain.size - 1 - nodes.size] == parent
+        prove chain[chain.size - 1 - nodes.size / 2] == parent
+      }
+
+      fail Cycle {}
+    }
+
     nodes.push(parent)
   }
 
@@ -32,9 +53,34 @@ pub fn route_to<Node: Key + Copy + Owned>(target: Node, parent_of: fn(Node) -> N
   nodes
 }
 
+// Whether these nodes lead from a root down to the target, each the parent of the next.
+pub spec fn is_route<Node: Equal + Exact>(
+  nodes: [Node],
+  target: Node,
+  parent_of: fn(Node) -> Node?,
+) -> Bool {
+  nodes.size > 0
+    and parent_of(nodes[0]) is none
+    and nodes[nodes.size - 1] == target
+    and every i in 1..nodes.size { parent_of(nodes[i]) == nodes[i - 1] }
+}
+
 pub spec fn is_distinct<Node: Equal + Exact>(nodes: [Node]) -> Bool {
   every i in 0..nodes.size {
     every j in 0..i { nodes[j] != nodes[i] }
+  }
+}
+
+proof fn route_is_distinct<Node: Equal + Exact>(
+  nodes: [Node],
+  target: Node,
+  parent_of: fn(Node) -> Node?,
+) {
+  require is_route(nodes, target, parent_of)
+  claim is_distinct(nodes)
+
+  if nodes.size > 1 {
+    route_is_distinct(nodes[..nodes.size - 1], nodes[nodes.size - 2], parent_of)
   }
 }
 
