@@ -8,8 +8,10 @@ pub module
 part delivery, tracker
 
 import ./listeners { Listeners }
-import ./route { route_to, shared_size }
-import ./visits { Arrival, has_no_repeats, is_outermost_first, plan_arrivals, plan_visits }
+import ./route { is_route, route_to, shared_size }
+import ./visits {
+  Arrival, has_no_repeats, is_outermost_first, plan_arrivals, plan_visits, way_down, way_up,
+}
 
 pub type Cycle = route.Cycle
 pub type ListenerId<Node: Key + Copy + Owned> = listeners.ListenerId<Node>
@@ -100,11 +102,61 @@ pub fn Router.dispatch<State, Node, Event, Listener, E>(
   event: Event,
   handle: Handler<State, Node, Event, Listener, E>,
 ) -> Outcome fails Cycle | E {
+  // These come from the tree and the listeners as they were, whatever the handler does to them. The
+  // route is empty if the parents form a circle.
+  spec route = (old self).route(old state, target) catch _ { [] }
+  spec visits = way_down(old @listeners, old state, route, route.size)
+    + way_up(old @listeners, old state, route, 0)
+
+  claim fails == (route.is_empty() or notify failed _) except [handle]
+
+  // The handler is given this event for each visit, in order, and for nothing else.
+  claim before notify<Node, Event, Listener>(given, visit, _, _, _) {
+    notify.calls.size < visits.size
+      and identical(visit, visits[notify.calls.size])
+      and identical(given, event)
+  } except [handle]
+
+  // Each half of the outcome depends only on its own half of the responses.
+  claim if succeeds {
+    result.is_stopped == any notify returned response { response is :stop | :stop_and_prevent }
+  } except [handle]
+
+  claim if succeeds {
+    result.is_prevented == any notify returned response { response is :prevent | :stop_and_prevent }
+  } except [handle]
+
+  // Only a stop cuts the event short, and then it reaches no other node or phase.
+  claim if succeeds and not result.is_stopped { notify.calls.size == visits.size } except [handle]
+
+  claim before notify<Node, Event, Listener>(_, next, _, _, _) {
+    every notify<Node, Event, Listener>(_, earlier, _, _, _) returned response {
+      if response.stops { next.node == earlier.node and next.phase == earlier.phase }
+    }
+  } except [handle]
+
+  // A stopped event still makes the rest of that node's visits for that phase.
+  claim if succeeds and notify.calls.size < visits.size {
+    made = notify.calls.size
+    made > 0
+      and (visits[made].node, visits[made].phase) != (visits[made - 1].node, visits[made - 1].phase)
+  } except [handle]
+
   claim never uses Router.post except [handle]
   claim never uses Router.next_posted except [handle]
 
-  planned = plan_visits(@listeners, state, route_to(target, node => @parent_of(state, node)))
-  deliver(planned, visit => handle(edit state, edit self, event, visit))
+  planned = plan_visits(@listeners, state, @route(state, target))
+  deliver(event, planned, edit state, edit self, handle)
+}
+
+// The nodes from the root down to the target, by the user's parent function.
+fn Router.route(self, state: State, target: Node) -> List<Node> fails Cycle {
+  claim if succeeds { is_route(result, target, node => @parent_of(state, node)) }
+  claim every chain: List<Node> {
+    if is_route(chain, target, node => @parent_of(state, node)) { succeeds and result == chain }
+  }
+
+  route_to(target, node => @parent_of(state, node))
 }
 
 // Queues an event for `next_posted`. A handler's follow-up then waits until the current event, and
