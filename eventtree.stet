@@ -7,7 +7,7 @@ pub module
 
 part delivery, tracker
 
-import ./listeners { Listeners }
+import ./listeners { Entry, Listeners }
 import ./route { is_route, route_to, shared_size }
 import ./visits {
   Arrival, has_no_repeats, is_outermost_first, plan_arrivals, plan_visits, way_down, way_up,
@@ -42,6 +42,10 @@ pub type Router<State, Node: Key + Copy + Owned, Event: Owned, Listener: Copy + 
   claim @posted.size == @waiting.size
   claim every i in 0..@waiting.size { identical(@posted[i], @waiting[i]) }
   claim every pub method except [post, next_posted, dispatch] { identical(@waiting, old @waiting) }
+  claim every pub method except [dispatch] { identical(@parent_of, old @parent_of) }
+  claim every pub method except [listen, delegate, unlisten, forget, dispatch] {
+    identical(@listeners, old @listeners)
+  }
 
 // Does what a listener stands for. It may change the state, add or remove listeners, and post
 // follow-up events.
@@ -56,7 +60,8 @@ pub type Handler<State, Node: Key + Copy + Owned, Event: Owned, Listener: Copy +
 pub fn Router.new(
   take parent_of: fn(State, Node) -> Node?,
 ) -> Router<State, Node, Event, Listener> {
-  claim result.waiting.is_empty()
+  claim identical(result.parent_of, parent_of) and result.waiting.is_empty()
+  claim every node: Node { result.listeners.on(node).is_empty() }
 
   Router { parent_of, listeners: Listeners.new() }
 }
@@ -68,6 +73,8 @@ pub fn Router.listen(
   take listener: Listener,
   phase: Phase = :bubble,
 ) -> ignorable ListenerId<Node> {
+  claim @has_added(old self, node, Entry { id: result, listener, phase, test: none })
+
   @listeners.add(node, listener, phase)
 }
 
@@ -82,15 +89,29 @@ pub fn Router.delegate(
   take listener: Listener,
   phase: Phase = :bubble,
 ) -> ignorable ListenerId<Node> {
+  claim @has_added(old self, node, Entry { id: result, listener, phase, test })
+
   @listeners.add(node, listener, phase, test)
 }
 
 // Removes a listener, and returns whether it was still there.
-pub fn Router.unlisten(edit self, id: ListenerId<Node>) -> ignorable Bool { @listeners.remove(id) }
+pub fn Router.unlisten(edit self, id: ListenerId<Node>) -> ignorable Bool {
+  spec before = (old @listeners).on(id.node)
+
+  claim result == before.any(entry => entry.id == id)
+  claim identical(@listeners.on(id.node), before.filter(entry => entry.id != id))
+  claim @has_same_listeners_but(old self, id.node)
+
+  @listeners.remove(id)
+}
 
 // Removes all of a node's listeners, but not its descendants'. Call it for each node that you
 // remove from the tree for good.
-pub fn Router.forget(edit self, node: Node) { @listeners.remove_all(node) }
+pub fn Router.forget(edit self, node: Node) {
+  claim @listeners.on(node).is_empty() and @has_same_listeners_but(old self, node)
+
+  @listeners.remove_all(node)
+}
 
 // Sends an event from the root down to the target and back up, and calls `handle` for each listener
 // on the way. The route, its listeners and their subjects are fixed before the first call. If a
@@ -178,4 +199,25 @@ pub fn Router.next_posted(edit self) -> (Node, Event)? {
 
   @waiting = proof_only(@waiting[min(1, @waiting.size)..])
   @posted.pop_front()
+}
+
+// Whether the listeners are those of `before`, with this entry after the node's others.
+spec fn Router.has_added(
+  self,
+  before: Router<State, Node, Event, Listener>,
+  node: Node,
+  entry: Entry<State, Node, Listener>,
+) -> Bool {
+  identical(@listeners.on(node), before.listeners.on(node) + [entry])
+    and @has_same_listeners_but(before, node)
+}
+
+spec fn Router.has_same_listeners_but(
+  self,
+  before: Router<State, Node, Event, Listener>,
+  node: Node,
+) -> Bool {
+  every other: Node {
+    other == node or identical(@listeners.on(other), before.listeners.on(other))
+  }
 }

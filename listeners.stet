@@ -31,6 +31,7 @@ pub type Listeners<State, Node: Key + Copy + Owned, Listener: Copy + Owned> {
       every j in 0..i { entries[j].id.serial < entries[i].id.serial }
     }
   }
+  claim every method { @next_serial >= old @next_serial }
 
 pub fn Listeners.new() -> Listeners<State, Node, Listener> {
   claim every node: Node { result.on(node).is_empty() }
@@ -39,6 +40,8 @@ pub fn Listeners.new() -> Listeners<State, Node, Listener> {
 }
 
 pub fn Listeners.on(self, node: Node) -> [Entry<State, Node, Listener>] {
+  claim result.is_empty() or @by_node.has(node)
+  claim if @by_node.get(node) is some(entries) { identical(result, entries) }
   claim every entry in result { entry.id.node == node }
   claim every i in 0..result.size {
     every j in 0..i { result[j].id != result[i].id }
@@ -59,6 +62,9 @@ pub fn Listeners.add(
     (old self).on(node) + [Entry { id: result, listener: old listener, phase, test: old test }],
   )
   claim every other: Node { other == node or identical(@on(other), (old self).on(other)) }
+
+  // The id is new, so an old one can't remove this listener.
+  claim result.serial == old @next_serial and @next_serial > result.serial
 
   id = ListenerId { node, serial: @next_serial }
   @next_serial += 1
