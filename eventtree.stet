@@ -10,7 +10,7 @@ part delivery, tracker
 import ./listeners { Entry, Listeners }
 import ./route { is_route, route_to, shared_size }
 import ./visits {
-  Arrival, has_no_repeats, is_outermost_first, plan_arrivals, plan_visits, way_down, way_up,
+  Arrival, has_no_repeats, is_outermost_first, plan_arrivals, plan_visits, way_down, way_in, way_up,
 }
 
 pub type Cycle = route.Cycle

@@ -44,14 +44,49 @@ pub fn Tracker.move_to<Node, Event, Listener, State, E>(
   target: Node,
   handle: Handler<State, Node, Event, Listener, E>,
 ) fails Cycle | E {
+  // These come from the tree and the listeners as they were, whatever the handler does to them. The
+  // route is empty if the parents form a circle.
+  spec route = (old router).route(old state, target) catch _ { [] }
+  spec shared = shared_size(old @inside, route)
+  spec leaves = (old @owed).count(arrival => arrival.depth >= shared)
+  spec enters = way_in(old router.listeners, old state, route, shared, route.size)
+
   claim if succeeds {
     @target() == target and every arrival in @owed { @is_inside(arrival.visit.subject) }
   }
 
+  claim if succeeds {
+    @inside == route and every node: Node { @is_inside(node) == route.has(node) }
+  }
+
+  claim if fails and not route.is_empty() { @inside == route[..shared] }
+  claim if route.is_empty() {
+    identical(self, old self)
+      and Tracker.send_leave never called
+      and Tracker.send_enter never called
+  } except [handle]
+
   claim fails
-    == (route_to failed _ or Tracker.send_leave failed _ or Tracker.send_enter failed _) except [
+    == (route.is_empty() or Tracker.send_leave failed _ or Tracker.send_enter failed _) except [
       handle,
     ]
+
+  // It leaves and enters just what's below the nodes that the two routes share, and all of that.
+  claim before Tracker.send_leave { Tracker.send_leave.calls.size < leaves } except [handle]
+  claim before Tracker<Node, Event, Listener>.send_enter<State>(_, visit, _, _, _) {
+    Tracker.send_leave.calls.size == leaves
+      and Tracker.send_enter.calls.size < enters.size
+      and identical(visit, enters[Tracker.send_enter.calls.size].visit)
+  } except [handle]
+
+  claim if succeeds {
+    Tracker.send_leave.calls.size == leaves and Tracker.send_enter.calls.size == enters.size
+  } except [handle]
+
+  claim identical(
+    @owed.last_items(Tracker.send_enter.calls.size),
+    enters.first_items(Tracker.send_enter.calls.size),
+  ) except [handle]
 
   // A move sends leaves that are owed, and then enters. Afterward, even if it failed, what's owed
   // is the leaves that it didn't send and one for each of its enters.
@@ -84,11 +119,18 @@ pub fn Tracker.move_to<Node, Event, Listener, State, E>(
   claim never uses Router.post except [handle]
   claim never uses Router.next_posted except [handle]
 
-  nodes = route_to(target, node => router.parent_of(state, node))
+  nodes = router.route(state, target)
   kept = shared_size(@inside, nodes)
   arrivals = plan_arrivals(router.listeners, state, nodes, kept)
   @leave_below(kept, edit state, edit router, handle)
-  for arrival in arrivals {
+
+  // The proof passes without these steps, but takes much longer.
+  spec stayed = @owed
+  prove identical(arrivals, enters) and kept == shared and nodes == route
+  prove has_no_repeats(stayed + arrivals)
+  for at, arrival in arrivals {
+    invariant Tracker.send_enter.calls.size == at and identical(@owed, stayed + arrivals[..at])
+
     // This comes first, so that the leave is owed even if the handler fails.
     @owed.push(arrival)
     @send_enter(arrival.visit, edit state, edit router, handle)
@@ -130,6 +172,8 @@ fn Tracker.leave_below<Node, Event, Listener, State, E>(
   edit router: Router<State, Node, Event, Listener>,
   handle: Handler<State, Node, Event, Listener, E>,
 ) fails E {
+  spec leaves = (old @owed).count(arrival => arrival.depth >= kept)
+
   claim @inside == (old @inside).first_items(kept)
   claim @owed.size <= old @owed.size and identical(@owed, (old @owed)[..@owed.size])
   claim if succeeds {
@@ -138,6 +182,8 @@ fn Tracker.leave_below<Node, Event, Listener, State, E>(
 
   claim fails == (Tracker.send_leave failed _) except [handle]
   claim Tracker.send_leave.calls.size == old @owed.size - @owed.size except [handle]
+  claim before Tracker.send_leave { Tracker.send_leave.calls.size < leaves } except [handle]
+  claim if succeeds { Tracker.send_leave.calls.size == leaves } except [handle]
   claim before Tracker<Node, Event, Listener>.send_leave<State>(_, visit, _, _, _) {
     (old self).is_owed_after(Tracker.send_leave.calls.size, visit)
   } except [handle]

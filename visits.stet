@@ -100,6 +100,7 @@ pub fn plan_arrivals<State, Node: Key + Copy + Owned, Listener: Copy + Owned>(
   route: [Node],
   kept: Size,
 ) -> List<Arrival<Node, Listener>> {
+  claim identical(result, way_in(listeners, state, route, kept, route.size))
   claim every arrival in result {
     kept <= arrival.depth < route.size and arrival.visit.subject == route[arrival.depth]
   }
@@ -113,6 +114,8 @@ pub fn plan_arrivals<State, Node: Key + Copy + Owned, Listener: Copy + Owned>(
   // The delegated listeners above `node`. Looking them up afresh would take depth squared steps.
   var above = List<Entry<State, Node, Listener>>()
   for depth, node in route {
+    invariant identical(above, delegates(listeners, route, depth))
+    invariant identical(arrivals, way_in(listeners, state, route, kept, depth))
     invariant every arrival in arrivals {
       kept <= arrival.depth < depth and arrival.visit.subject == route[arrival.depth]
     }
@@ -211,6 +214,45 @@ pub spec fn turns<State, Node: Key + Copy + Owned, Listener: Copy + Owned>(
       target: path[path.size - 1],
     },
   ]
+}
+
+// The arrivals at the outermost `count` nodes but the first `kept`. Each node's go to the delegated
+// listeners above it whose test it passes, and then to its own plain ones.
+pub spec fn way_in<State, Node: Key + Copy + Owned, Listener: Copy + Owned>(
+  listeners: Listeners<State, Node, Listener>,
+  state: State,
+  route: [Node],
+  kept: Size,
+  count: Int,
+) -> [Arrival<Node, Listener>] {
+  if not kept < count <= route.size { return [] }
+  depth = count - 1
+  subject = route[depth]
+  passed = delegates(listeners, route, depth)
+    .filter(entry => entry.test is some(test) and test(state, subject))
+  plain = listeners.on(subject).filter(entry => entry.test is none)
+  way_in(listeners, state, route, kept, depth) + (passed + plain).map(entry => Arrival {
+    depth,
+    visit: Visit {
+      listener: entry.listener,
+      id: entry.id,
+      phase: entry.phase,
+      node: entry.id.node,
+      subject,
+      target: subject,
+    },
+  })
+}
+
+// The delegated listeners of the outermost `count` nodes, from the root down.
+spec fn delegates<State, Node: Key + Copy + Owned, Listener: Copy + Owned>(
+  listeners: Listeners<State, Node, Listener>,
+  route: [Node],
+  count: Int,
+) -> [Entry<State, Node, Listener>] {
+  if not 0 < count <= route.size { return [] }
+  delegates(listeners, route, count - 1)
+    + listeners.on(route[count - 1]).filter(entry => entry.test is not none)
 }
 
 // No listener has two arrivals at one node.
