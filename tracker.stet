@@ -20,9 +20,15 @@ pub type Tracker<Node: Key + Copy + Owned, Event: Owned, Listener: Copy + Owned>
   claim every arrival in @owed {
     if arrival.depth < @inside.size { arrival.visit.subject == @inside[arrival.depth] }
   }
+  claim every pub method {
+    identical(@enter, old @enter) and identical(@leave, old @leave)
+  }
 
 // `enter` and `leave` are the events that the handler will be given.
 pub fn Tracker.new(take enter: Event, take leave: Event) -> Tracker<Node, Event, Listener> {
+  claim identical(result.enter, enter) and identical(result.leave, leave)
+  claim result.inside.is_empty() and result.owed.is_empty()
+
   Tracker { enter, leave }
 }
 
@@ -118,6 +124,7 @@ pub fn Tracker.move_to<Node, Event, Listener, State, E>(
 
   claim never uses Router.post except [handle]
   claim never uses Router.next_posted except [handle]
+  claim never uses notify except [Tracker.send_enter, Tracker.send_leave, handle]
 
   nodes = router.route(state, target)
   kept = shared_size(@inside, nodes)
@@ -148,6 +155,7 @@ pub fn Tracker.clear<Node, Event, Listener, State, E>(
   handle: Handler<State, Node, Event, Listener, E>,
 ) fails E {
   claim if succeeds { @owed.is_empty() and @target() is none }
+  claim every node: Node { not @is_inside(node) }
   claim fails == (Tracker.send_leave failed _) except [handle]
 
   // Each leave is sent once, or else is still owed.
@@ -155,11 +163,13 @@ pub fn Tracker.clear<Node, Event, Listener, State, E>(
     (old self).is_owed_after(Tracker.send_leave.calls.size, visit)
   } except [handle]
 
+  claim if succeeds { Tracker.send_leave.calls.size == old @owed.size } except [handle]
   claim Tracker.send_leave.calls.size == old @owed.size - @owed.size except [handle]
   claim identical(@owed, (old @owed).first_items(@owed.size))
   claim Tracker.send_enter never called except [handle]
   claim never uses Router.post except [handle]
   claim never uses Router.next_posted except [handle]
+  claim never uses notify except [Tracker.send_enter, Tracker.send_leave, handle]
 
   @leave_below(0, edit state, edit router, handle)
 }
@@ -196,7 +206,7 @@ fn Tracker.leave_below<Node, Event, Listener, State, E>(
   }
 }
 
-// A claim can't ask about the calls of a parameter, so the handler is called through these two.
+// A claim tells enters from leaves by which of these two was called, since the events may be equal.
 
 fn Tracker.send_enter<Node, Event, Listener, State, E>(
   self,
@@ -205,7 +215,12 @@ fn Tracker.send_enter<Node, Event, Listener, State, E>(
   edit router: Router<State, Node, Event, Listener>,
   handle: Handler<State, Node, Event, Listener, E>,
 ) fails E {
-  _ = handle(edit state, edit router, @enter, visit)
+  claim notify.calls.size == 1 and fails == (notify failed _) except [handle]
+  claim before notify<Node, Event, Listener>(event, given, _, _, _) {
+    identical(event, @enter) and identical(given, visit)
+  } except [handle]
+
+  _ = notify(@enter, visit, edit state, edit router, handle)
 }
 
 fn Tracker.send_leave<Node, Event, Listener, State, E>(
@@ -215,7 +230,12 @@ fn Tracker.send_leave<Node, Event, Listener, State, E>(
   edit router: Router<State, Node, Event, Listener>,
   handle: Handler<State, Node, Event, Listener, E>,
 ) fails E {
-  _ = handle(edit state, edit router, @leave, visit)
+  claim notify.calls.size == 1 and fails == (notify failed _) except [handle]
+  claim before notify<Node, Event, Listener>(event, given, _, _, _) {
+    identical(event, @leave) and identical(given, visit)
+  } except [handle]
+
+  _ = notify(@leave, visit, edit state, edit router, handle)
 }
 
 // Whether this visit's leave is the next that's owed, once `sent` others have been delivered.
