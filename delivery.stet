@@ -19,6 +19,12 @@ fn deliver<Node: Key + Copy + Owned, Event: Owned, Listener: Copy + Owned, State
       and identical(given, event)
   } except [handle]
 
+  claim before notify<Node, Event, Listener>(_, next, _, _, _) {
+    every notify<Node, Event, Listener>(_, earlier, _, _, _) returned _ {
+      if has_distinct_listeners(planned) { next.id != earlier.id }
+    }
+  } except [handle]
+
   // Each half of the outcome depends only on its own half of the responses.
   claim if succeeds {
     result.is_stopped == any notify returned response { response.stops }
@@ -48,6 +54,10 @@ fn deliver<Node: Key + Copy + Owned, Event: Owned, Listener: Copy + Owned, State
   var outcome = Outcome {}
   for at, visit in planned {
     invariant notify.calls.size == at
+    invariant every notify<Node, Event, Listener>(_, earlier, _, _, _) returned _ {
+      any made in planned[..at] { made.id == earlier.id }
+    }
+
     invariant every notify<Node, Event, Listener>(_, earlier, _, _, _) returned response {
       if response.stops {
         at > 0 and outcome.is_stopped and is_same_place(planned[at - 1], earlier)

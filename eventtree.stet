@@ -8,9 +8,10 @@ pub module
 part delivery, tracker
 
 import ./listeners { Entry, Listeners }
-import ./route { is_route, route_to, shared_size }
+import ./route { is_distinct, is_route, route_to, shared_size }
 import ./visits {
-  Arrival, has_no_repeats, is_outermost_first, plan_arrivals, plan_visits, way_down, way_in, way_up,
+  Arrival, has_distinct_listeners, has_no_repeats, is_outermost_first, plan_arrivals, plan_visits,
+  was_asked_for, way_down, way_in, way_up,
 }
 
 pub type Cycle = route.Cycle
@@ -138,6 +139,15 @@ pub fn Router.dispatch<State, Node, Event, Listener, E>(
       and identical(given, event)
   } except [handle]
 
+  // Nobody hears about a node that they didn't ask about, or hears the event twice.
+  claim before notify<Node, Event, Listener>(_, visit, _, _, _) {
+    was_asked_for(visit, old @listeners, old state, route)
+  } except [handle]
+
+  claim before notify<Node, Event, Listener>(_, next, _, _, _) {
+    every notify<Node, Event, Listener>(_, earlier, _, _, _) returned _ { next.id != earlier.id }
+  } except [handle]
+
   // Each half of the outcome depends only on its own half of the responses.
   claim if succeeds {
     result.is_stopped == any notify returned response { response is :stop | :stop_and_prevent }
@@ -173,6 +183,7 @@ pub fn Router.dispatch<State, Node, Event, Listener, E>(
 // The nodes from the root down to the target, by the user's parent function.
 fn Router.route(self, state: State, target: Node) -> List<Node> fails Cycle {
   claim if succeeds { is_route(result, target, node => @parent_of(state, node)) }
+  claim if succeeds { is_distinct(result) }
   claim every chain: List<Node> {
     if is_route(chain, target, node => @parent_of(state, node)) { succeeds and result == chain }
   }

@@ -94,6 +94,12 @@ pub fn Tracker.move_to<Node, Event, Listener, State, E>(
     enters.first_items(Tracker.send_enter.calls.size),
   ) except [handle]
 
+  // Nobody hears an enter for a node that they didn't ask about, or that the tracker has stayed in.
+  claim before Tracker<Node, Event, Listener>.send_enter<State>(_, visit, _, _, _) {
+    was_asked_for(visit, old router.listeners, old state, route)
+      and not route[..shared].has(visit.subject)
+  } except [handle]
+
   // A move sends leaves that are owed, and then enters. Afterward, even if it failed, what's owed
   // is the leaves that it didn't send and one for each of its enters.
   claim before Tracker<Node, Event, Listener>.send_leave<State>(_, visit, _, _, _) {

@@ -25,6 +25,9 @@ pub fn plan_visits<State, Node: Key + Copy + Owned, Listener: Copy + Owned>(
     way_down(listeners, state, route, route.size) + way_up(listeners, state, route, 0),
   )
 
+  claim every visit in result { was_asked_for(visit, listeners, state, route) }
+  claim if is_distinct(route) { has_distinct_listeners(result) }
+
   var visits = List<Visit<Node, Listener>>()
   for depth in 0..route.size {
     invariant identical(visits, way_down(listeners, state, route, depth))
@@ -105,6 +108,7 @@ pub fn plan_arrivals<State, Node: Key + Copy + Owned, Listener: Copy + Owned>(
     kept <= arrival.depth < route.size and arrival.visit.subject == route[arrival.depth]
   }
 
+  claim every arrival in result { was_asked_for(arrival.visit, listeners, state, route) }
   claim if is_distinct(route) { has_no_repeats(result) }
   claim is_outermost_first(result)
 
@@ -173,6 +177,14 @@ pub spec fn way_down<State, Node: Key + Copy + Owned, Listener: Copy + Owned>(
   route: [Node],
   count: Int,
 ) -> [Visit<Node, Listener>] {
+  claim every visit in result { was_asked_for(visit, listeners, state, route) }
+
+  claim every visit in result {
+    visit.phase == :capture and 0 < count <= route.size and route[..count].has(visit.id.node)
+  }
+
+  claim if is_distinct(route) { has_distinct_listeners(result) }
+
   if not 0 < count <= route.size { return [] }
   way_down(listeners, state, route, count - 1)
     + turns(listeners.on(route[count - 1]), state, route[count - 1..], :capture)
@@ -186,6 +198,13 @@ pub spec fn way_up<State, Node: Key + Copy + Owned, Listener: Copy + Owned>(
   depth: Int,
 ) -> [Visit<Node, Listener>] {
   decreases route.size - depth
+  claim every visit in result { was_asked_for(visit, listeners, state, route) }
+
+  claim every visit in result {
+    visit.phase == :bubble and 0 <= depth < route.size and route[depth..].has(visit.id.node)
+  }
+
+  claim if is_distinct(route) { has_distinct_listeners(result) }
 
   if not 0 <= depth < route.size { return [] }
   way_up(listeners, state, route, depth + 1)
@@ -199,6 +218,15 @@ pub spec fn turns<State, Node: Key + Copy + Owned, Listener: Copy + Owned>(
   path: [Node],
   phase: Phase,
 ) -> [Visit<Node, Listener>] {
+  claim every visit in result {
+    path.size > 0
+      and visit.phase == phase
+      and visit.node == path[0]
+      and any entry in entries { is_for(visit, entry, state, path) }
+  }
+
+  claim if has_distinct_ids(entries) { has_distinct_listeners(result) }
+
   if entries.size == 0 or path.size == 0 { return [] }
   earlier = turns(entries[..entries.size - 1], state, path, phase)
   entry = entries[entries.size - 1]
@@ -225,6 +253,8 @@ pub spec fn way_in<State, Node: Key + Copy + Owned, Listener: Copy + Owned>(
   kept: Size,
   count: Int,
 ) -> [Arrival<Node, Listener>] {
+  claim every arrival in result { was_asked_for(arrival.visit, listeners, state, route) }
+
   if not kept < count <= route.size { return [] }
   depth = count - 1
   subject = route[depth]
@@ -250,9 +280,56 @@ spec fn delegates<State, Node: Key + Copy + Owned, Listener: Copy + Owned>(
   route: [Node],
   count: Int,
 ) -> [Entry<State, Node, Listener>] {
+  claim every entry in result {
+    any depth in 0..min(count, route.size) {
+      any own in listeners.on(route[depth]) { identical(own, entry) }
+    }
+  }
+
   if not 0 < count <= route.size { return [] }
   delegates(listeners, route, count - 1)
     + listeners.on(route[count - 1]).filter(entry => entry.test is not none)
+}
+
+// Whether a listener on the route asked to hear about this visit's subject. This is written from
+// the listener's side, and doesn't use the definitions above.
+pub spec fn was_asked_for<State, Node: Key + Copy + Owned, Listener: Copy + Owned>(
+  visit: Visit<Node, Listener>,
+  listeners: Listeners<State, Node, Listener>,
+  state: State,
+  route: [Node],
+) -> Bool {
+  any depth in 0..route.size {
+    visit.node == route[depth]
+      and any entry in listeners.on(route[depth]) { is_for(visit, entry, state, route[depth..]) }
+  }
+}
+
+// Whether a visit is to this listener of `path[0]`, and is about that node or, if the listener is
+// delegated, about one below it that passes the test.
+spec fn is_for<State, Node: Key + Copy + Owned, Listener: Copy + Owned>(
+  visit: Visit<Node, Listener>,
+  entry: Entry<State, Node, Listener>,
+  state: State,
+  path: [Node],
+) -> Bool {
+  visit.id == entry.id
+    and visit.phase == entry.phase
+    and identical(visit.listener, entry.listener)
+    and path.size > 0
+    and if entry.test is some(test) {
+      path[1..].has(visit.subject) and test(state, visit.subject)
+    } else {
+      visit.subject == path[0]
+    }
+}
+
+pub spec fn has_distinct_listeners<Node: Key + Copy + Owned, Listener: Copy + Owned>(
+  visits: [Visit<Node, Listener>],
+) -> Bool {
+  every i in 0..visits.size {
+    every j in 0..i { visits[j].id != visits[i].id }
+  }
 }
 
 // No listener has two arrivals at one node.
