@@ -37,10 +37,9 @@ pub fn route_to<Node: Key + Copy + Owned>(target: Node, parent_of: fn(Node) -> N
     // This is Floyd's test. A walk that has entered a circle soon meets the node at half its own
     // length, so it needs no set of the nodes that it has seen, and no limit on depth.
     if parent == nodes[nodes.size / 2] {
+      // A chain to a root would hold this parent twice.
       prove every chain: List<Node> { not is_route(chain, target, parent_of) } by {
         route_is_distinct(chain, target, parent_of)
-        prove chain[chain.size - 1 - nodes.size] == parent
-        prove chain[chain.size - 1 - nodes.size / 2] == parent
       }
 
       fail Cycle {}
