@@ -47,6 +47,7 @@ pub type Router<State, Node: Key + Copy + Owned, Event: Owned, Listener: Copy + 
   claim every pub method except [listen, delegate, unlisten, forget, dispatch] {
     identical(@listeners, old @listeners)
   }
+  claim every pub method except [dispatch] { @listeners.remembers_ids_of(old @listeners) }
 
 // Does what a listener stands for. It may change the state, add or remove listeners, and post
 // follow-up events.
@@ -212,7 +213,8 @@ pub fn Router.next_posted(edit self) -> (Node, Event)? {
   @posted.pop_front()
 }
 
-// Whether the listeners are those of `before`, with this entry after the node's others.
+// Whether the listeners are those of `before`, with this entry after the node's others, under a new
+// id.
 spec fn Router.has_added(
   self,
   before: Router<State, Node, Event, Listener>,
@@ -221,6 +223,8 @@ spec fn Router.has_added(
 ) -> Bool {
   identical(@listeners.on(node), before.listeners.on(node) + [entry])
     and @has_same_listeners_but(before, node)
+    and not before.listeners.has_used(entry.id)
+    and @listeners.has_used(entry.id)
 }
 
 spec fn Router.has_same_listeners_but(

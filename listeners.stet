@@ -50,6 +50,15 @@ pub fn Listeners.on(self, node: Node) -> [Entry<State, Node, Listener>] {
   if @by_node.get(node) is some(entries) { entries } else { [] }
 }
 
+// Whether this id may have been given out already, even if its listener has since been removed.
+pub spec fn Listeners.has_used(self, id: ListenerId<Node>) -> Bool { id.serial < @next_serial }
+
+pub spec fn Listeners.remembers_ids_of(self, before: Listeners<State, Node, Listener>) -> Bool {
+  every id: ListenerId<Node> {
+    if before.has_used(id) { @has_used(id) }
+  }
+}
+
 pub fn Listeners.add(
   edit self,
   node: Node,
