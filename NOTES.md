@@ -16,6 +16,7 @@
 5. I never hear two enters or two leaves in a row for a node, nor a leave first.
 6. Once a pointer or focus is cleared, I've had a leave for every enter, even for removed nodes.
 7. An event costs no more because the rest of the tree is large or has many listeners.
+8. A posted event waits until I take it, and I take each once, oldest first.
 
 ## Other rules
 - A node's delegated and plain listeners take their turns together, in the order they were added.

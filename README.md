@@ -71,11 +71,27 @@ demo/main.stet is a longer program, in which fleets intercept orders to their sh
 - **Cost.** A dispatch or a move looks only at the route's nodes and their listeners, and tests each delegated listener at most once for each node below it. A route of a million nodes takes under a second. `unlisten` looks through one node's listeners.
 
 ## What's proved
-- A route is the target's chain of parents, from the root down, with no node twice.
-- The visits planned for a route are its capture listeners from the root down and then its bubble listeners back up, each node's in the order they were added. A delegated listener is included exactly when a descendant on the route passes its test.
-- Planned visits are made in order, and none twice. All are made unless the handler stops or fails, and a stop lets the event reach no other node or phase.
-- An event counts as stopped exactly when some response stopped it, and as prevented exactly when some response prevented it.
-- Adding or removing a listener leaves the others as they were.
-- Each listener's enters and leaves for a node alternate, starting with an enter, even if the handler fails. A clear sends every leave that's owed, unless the handler fails, and then the rest stay owed.
+These are proved of the calls that you make, whatever your handler does to the tree or the listeners, and even if it fails.
 
-The proofs are checked with Int for your types. These are only tested, mostly against a plain model whose handlers change the tree and fail at random: that `dispatch` and the other calls of a Router put those parts together rightly, what each of the four responses means, that a stopped node finishes its phase, which enters and leaves a move sends, that the handler is given the right event for each, that exactly the circles are refused, and the order of follow-ups. The cost is only measured, by test/scale.stet.
+- **The route** is the target's chain of parents as it was when the call began, from the root down. A target that has such a chain is never refused. A call that's refused calls no handler, and leaves a tracker as it was.
+- **A dispatch** gives your event to the route's capture listeners from the root down, and then to its bubble listeners back up, each node's in the order they were added. Nobody else hears it, and nobody hears it twice. They all hear it unless the handler stops or fails.
+- **A delegated listener** has a turn in a dispatch exactly when a node below it on the route passes its test, and its subject is the one nearest to the target. It only hears enters for nodes below it that pass its test.
+- **A stop** lets that node finish its phase, and lets the event reach no other node or phase. An event counts as stopped exactly when some response was `:stop` or `:stop_and_prevent`, and as prevented exactly when one was `:prevent` or `:stop_and_prevent`.
+- **A move** sends the leaves that are owed below the nodes that the old and new routes share, newest first, and then the enters of the new route's other nodes, from the outside in. It sends nothing else, and the tracker ends up inside exactly the target's route. If the handler fails, the move may send only the first of those, and the tracker is inside just the shared nodes.
+- **Enters and leaves** alternate for each listener and node, starting with an enter, and each carries the event that you gave the tracker for it. A clear sends every leave that's owed, unless the handler fails, and then the rest stay owed.
+- **Adding or removing a listener** does just that, and leaves the others as they were. A new listener's id is one that the router hasn't given out before.
+- **Follow-ups** come out of `next_posted` once each, in the order they were posted. No other call adds to the queue or takes from it, except through your handler.
+
+### Where the proofs stop
+- They're checked with Int for your types, and with the types of the demo and of test/scale.stet. They take your parent function and tests as given, and suppose that those return.
+- They see the handler through `notify`, a one-line function in delivery.stet. That it passes the call on, and that nothing goes round it, is only tested.
+- Follow-ups are proved against a record that `post` and `next_posted` keep in the router. A dispatch or a move that replaced the whole router, or rewrote that record, would get past them.
+- They don't say that the walk to the root ends, so that every circle is found is only tested.
+- They're about one tracker that's used with one router. A copy of a tracker owes the same leaves again.
+
+### What's only tested
+- tests/model.tests compares random runs with a plain model. Its handlers change the tree and the listeners, post, dispatch and fail. It checks what the handler really hears, that circles are refused, and the whole queue after each step. It also checks two things that no claim says: that a handler's failure ends the call at once, and that a dispatch or a move keeps what the handler changed and changes nothing else of your state or listeners.
+- tests/cost.tests counts the calls of the parent function (once for each node of the route, and never in a clear) and of delegation tests, in small and large trees.
+- test/scale.stet runs trees of a million nodes or listeners, and fails if they take more than a minute of processor time. It takes about two seconds, so it catches work that grows with the tree, but not a small slowdown.
+
+One thing is checked at run time: the count of listeners that have ever been added can't overflow an Int.
