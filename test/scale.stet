@@ -24,6 +24,7 @@ fn parent_in_heap(_state: State, node: Int) -> Int? {
 }
 
 fn is_even(_state: State, node: Int) -> Bool { node % 2 == 0 }
+fn is_among(_state: State, node: Int, nodes: Set<Int>) -> Bool { nodes.has(node) }
 
 fn count(
   edit state: State,
@@ -73,6 +74,10 @@ fn exercise_all() {
   var wide = TallyRouter.new(parent_in_heap)
   for node in 1..1 << 20 { wide.listen(node, ()) }
   exercise("each leaf of a million nodes", wide, leaves, 20 * leaves.size, (1 << 20) - 1)
+
+  var chosen = TallyRouter.new(parent_in_heap)
+  chosen.delegate(1, is_among(_, _, Set.of(leaves)), ())
+  exercise("a test that holds every leaf", chosen, leaves, leaves.size, leaves.size)
 
   var crowded = TallyRouter.new(parent_in_chain)
   for _ in 0..size { crowded.delegate(1, is_even, ()) }
