@@ -116,7 +116,8 @@ pub fn plan_arrivals<State, Node: Key + Copy + Owned, Listener: Copy + Owned>(
   if kept >= route.size { return arrivals }
 
   // The delegated listeners above `node`. Looking them up afresh would take depth squared steps.
-  var above = List<Entry<State, Node, Listener>>()
+  // They're borrowed, since a listener or its test may hold a large value.
+  var above = List<read Entry<State, Node, Listener>>()
   for depth, node in route {
     invariant identical(above, delegates(listeners, route, depth))
     invariant identical(arrivals, way_in(listeners, state, route, kept, depth))
@@ -134,12 +135,17 @@ pub fn plan_arrivals<State, Node: Key + Copy + Owned, Listener: Copy + Owned>(
 
     own = listeners.on(node)
     if depth >= kept {
-      hearers =
-        above.filter(entry => passes(entry, state, node)) + own.filter(entry => entry.test is none)
+      var hearers = above.filter(entry => passes(entry, state, node))
+      for entry in own {
+        if entry.test is none { hearers.push(entry) }
+      }
+
       arrivals.append(hearers.map(entry => Arrival { depth, visit: visit_for(entry, node, node) }))
     }
 
-    above.append(own.filter(entry => entry.test is not none))
+    for entry in own {
+      if entry.test is not none { above.push(entry) }
+    }
   }
 
   arrivals
