@@ -59,6 +59,23 @@ fn exercise(name: Str, take router: TallyRouter, targets: [Int], clicks: Int, en
   Console.print("{name}: {Clock.monotonic() - start}")
 }
 
+fn click_one_shot_listeners() {
+  var state = State { ballast: [] }, router = TallyRouter.new(parent_in_chain)
+  for _ in 0..size { router.listen(1, ()) }
+
+  start = Clock.monotonic()
+  for _ in 0..2 {
+    _ = router.dispatch(edit state, 1, :click, (lent_state, lent_router, event, visit) => {
+      lent_router.unlisten(visit.id)
+      count(edit lent_state, edit lent_router, event, visit)
+    })
+  }
+
+  expected = Tally { clicks: size }
+  if state.tally != expected { fail WrongTally { got: state.tally, expected } }
+  Console.print("a million listeners that remove themselves: {Clock.monotonic() - start}")
+}
+
 fn main() {
   tasks.isolated(limits: tasks.Limits { cpu: :total(cpu_limit) }, exercise_all)
 }
@@ -82,4 +99,5 @@ fn exercise_all() {
   var crowded = TallyRouter.new(parent_in_chain)
   for _ in 0..size { crowded.delegate(1, is_even, ()) }
   exercise("a million listeners on one node", crowded, [2, 3], 2 * size, size)
+  click_one_shot_listeners()
 }
