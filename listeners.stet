@@ -1,5 +1,7 @@
 // Keeps each node's listeners, in the order in which they were added.
 
+import sorted { SortedMap }
+
 // Whether a listener hears an event on its way down from the root, or on its way back up.
 pub type Phase = capture | bubble
 
@@ -20,15 +22,14 @@ pub data Entry<State, Node: Key + Copy + Owned, Listener: Copy + Owned> {
 }
 
 pub type Listeners<State, Node: Key + Copy + Owned, Listener: Copy + Owned> {
-  by_node: Map<Node, List<Entry<State, Node, Listener>>> = Map(),
+  // Each node's are keyed by serial, so that one can be removed without going through the rest.
+  by_node: Map<Node, SortedMap<Int, Entry<State, Node, Listener>>> = Map(),
   next_serial: Int = 0,
 }
-  claim every node, entries in @by_node {
-    every entry in entries { entry.id.node == node and entry.id.serial < @next_serial }
-  }
-  claim every _, entries in @by_node {
-    every i in 0..entries.size {
-      every j in 0..i { entries[j].id.serial < entries[i].id.serial }
+  claim every _, by_serial in @by_node { by_serial.is_valid() }
+  claim every node, by_serial in @by_node {
+    every item in by_serial.entries() {
+      item.value.id == ListenerId { node, serial: item.key } and item.key < @next_serial
     }
   }
   claim every method { @next_serial >= old @next_serial }
@@ -39,15 +40,34 @@ pub fn Listeners.new() -> Listeners<State, Node, Listener> {
   Listeners {}
 }
 
-pub fn Listeners.on(self, node: Node) -> [Entry<State, Node, Listener>] {
-  claim result.is_empty() or @by_node.has(node)
-  claim if @by_node.get(node) is some(entries) { identical(result, entries) }
+// A node's listeners, oldest first.
+pub spec fn Listeners.on(self, node: Node) -> [Entry<State, Node, Listener>] {
   claim every entry in result { entry.id.node == node }
   claim every i in 0..result.size {
     every j in 0..i { result[j].id != result[i].id }
   }
 
-  if @by_node.get(node) is some(entries) { entries } else { [] }
+  by_serial = @by_node.get(node) else return []
+  by_serial.entries().map(item => item.value)
+}
+
+// Lends those of a node's listeners that are wanted, oldest first. A copy could be slow, since a
+// listener or its test may hold a large value.
+pub fn Listeners.select(
+  self,
+  node: Node,
+  is_wanted: fn(Entry<State, Node, Listener>) -> Bool,
+) -> List<read Entry<State, Node, Listener>> {
+  from self
+  claim identical(result, @on(node).filter(is_wanted))
+
+  var wanted = List<read Entry<State, Node, Listener>>()
+  by_serial = @by_node.get(node) else return wanted
+  for item in by_serial.iter() {
+    if is_wanted(item.value) { wanted.push(item.value) }
+  }
+
+  wanted
 }
 
 // Whether this id may have been given out already, even if its listener has since been removed.
@@ -77,7 +97,8 @@ pub fn Listeners.add(
 
   id = ListenerId { node, serial: @next_serial }
   @next_serial += 1
-  @by_node.get_or_insert(node, []).push(Entry { id, listener, phase, test })
+  edit by_serial = @by_node.get_or_insert(node, SortedMap.new())
+  _ = by_serial.put(id.serial, Entry { id, listener, phase, test })
   id
 }
 
@@ -88,12 +109,11 @@ pub fn Listeners.remove(edit self, id: ListenerId<Node>) -> Bool {
     other == id.node or identical(@on(other), (old self).on(other))
   }
 
-  edit entries = @by_node.get(id.node) else return false
-  at = entries.find_where(entry => entry.id.serial == id.serial) else return false
-  _ = entries.remove(at)
+  edit by_serial = @by_node.get(id.node) else return false
+  if by_serial.remove(id.serial) is none { return false }
 
   // Without this, every node that ever had a listener would stay in memory.
-  if entries.is_empty() { @by_node.swap_remove(id.node) }
+  if by_serial.is_empty() { @by_node.swap_remove(id.node) }
   true
 }
 

@@ -1,5 +1,5 @@
 fn Listeners.values_on(self, node: Node) -> List<Listener> {
-  @on(node).map(entry => entry.listener)
+  @select(node, _ => true).map(entry => entry.listener)
 }
 
 test "removing a listener keeps the others in order" {

@@ -58,8 +58,7 @@ fn add_visits<State, Node: Key + Copy + Owned, Listener: Copy + Owned>(
   require path.size > 0
   claim identical(visits, old visits + turns(listeners.on(path[0]), state, path, phase))
 
-  for entry in listeners.on(path[0]) {
-    if entry.phase != phase { continue }
+  for entry in listeners.select(path[0], entry => entry.phase == phase) {
     at = find_subject(entry, state, path) else continue
     visits.push(visit_for(entry, path[at], path[path.size - 1]))
   }
@@ -116,7 +115,6 @@ pub fn plan_arrivals<State, Node: Key + Copy + Owned, Listener: Copy + Owned>(
   if kept >= route.size { return arrivals }
 
   // The delegated listeners above `node`. Looking them up afresh would take depth squared steps.
-  // They're borrowed, since a listener or its test may hold a large value.
   var above = List<read Entry<State, Node, Listener>>()
   for depth, node in route {
     invariant identical(above, delegates(listeners, route, depth))
@@ -133,19 +131,13 @@ pub fn plan_arrivals<State, Node: Key + Copy + Owned, Listener: Copy + Owned>(
       }
     }
 
-    own = listeners.on(node)
     if depth >= kept {
-      var hearers = above.filter(entry => passes(entry, state, node))
-      for entry in own {
-        if entry.test is none { hearers.push(entry) }
-      }
-
+      hearers = above.filter(entry => passes(entry, state, node))
+        + listeners.select(node, entry => entry.test is none)
       arrivals.append(hearers.map(entry => Arrival { depth, visit: visit_for(entry, node, node) }))
     }
 
-    for entry in own {
-      if entry.test is not none { above.push(entry) }
-    }
+    above.append(listeners.select(node, entry => entry.test is not none))
   }
 
   arrivals
