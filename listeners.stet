@@ -63,7 +63,10 @@ pub fn Listeners.select(
 
   var wanted = List<read Entry<State, Node, Listener>>()
   by_serial = @by_node.get(node) else return wanted
-  for item in by_serial.iter() {
+  for done, item in by_serial.iter() {
+    invariant identical(_rest.entries(), by_serial.entries()[done..])
+    invariant identical(wanted, @on(node)[..done].filter(is_wanted))
+
     if is_wanted(item.value) { wanted.push(item.value) }
   }
 
@@ -98,8 +101,22 @@ pub fn Listeners.add(
   id = ListenerId { node, serial: @next_serial }
   @next_serial += 1
   edit by_serial = @by_node.get_or_insert(node, SortedMap.new())
-  _ = by_serial.put(id.serial, Entry { id, listener, phase, test })
+  entry = Entry { id, listener, phase, test }
+  proof highest_key_goes_last(by_serial.entries(), sorted.Entry { key: id.serial, value: entry })
+  _ = by_serial.put(id.serial, entry)
   id
+}
+
+proof fn highest_key_goes_last<V>(items: [sorted.Entry<Int, V>], added: sorted.Entry<Int, V>) {
+  require every item in items { item.key < added.key }
+  claim sorted.count_below(items, added.key) == items.size
+  claim identical(sorted.with_entry(items, added), items + [added]) by {
+    unfold sorted.with_entry(items, added)
+    unfold sorted.entries_below(items, added.key)
+    unfold sorted.entries_above(items, added.key)
+  }
+
+  if items.size > 0 { highest_key_goes_last(items[1..], added) }
 }
 
 pub fn Listeners.remove(edit self, id: ListenerId<Node>) -> Bool {

@@ -58,7 +58,11 @@ fn add_visits<State, Node: Key + Copy + Owned, Listener: Copy + Owned>(
   require path.size > 0
   claim identical(visits, old visits + turns(listeners.on(path[0]), state, path, phase))
 
-  for entry in listeners.select(path[0], entry => entry.phase == phase) {
+  spec in_phase = listeners.on(path[0]).filter(entry => entry.phase == phase)
+  proof other_phase_has_no_turns(listeners.on(path[0]), state, path, phase)
+  for done, entry in listeners.select(path[0], entry => entry.phase == phase) {
+    invariant identical(visits, old visits + turns(in_phase[..done], state, path, phase))
+
     at = find_subject(entry, state, path) else continue
     visits.push(visit_for(entry, path[at], path[path.size - 1]))
   }
@@ -134,6 +138,18 @@ pub fn plan_arrivals<State, Node: Key + Copy + Owned, Listener: Copy + Owned>(
     if depth >= kept {
       hearers = above.filter(entry => passes(entry, state, node))
         + listeners.select(node, entry => entry.test is none)
+      spec passed = delegates(listeners, route, depth)
+        .filter(entry => entry.test is some(test) and test(state, node))
+      spec plain = listeners.on(node).filter(entry => entry.test is none)
+      prove identical(above.filter(entry => passes(entry, state, node)), passed)
+      prove identical(hearers, passed + plain)
+      prove if is_distinct(route) { has_distinct_ids(passed) and has_distinct_ids(plain) }
+      prove if is_distinct(route) {
+        every entry in passed { entry.id.node != node }
+      }
+
+      prove every entry in plain { entry.id.node == node }
+      prove if is_distinct(route) { has_distinct_ids(passed + plain) }
       arrivals.append(hearers.map(entry => Arrival { depth, visit: visit_for(entry, node, node) }))
     }
 
@@ -240,6 +256,22 @@ pub spec fn turns<State, Node: Key + Copy + Owned, Listener: Copy + Owned>(
       target: path[path.size - 1],
     },
   ]
+}
+
+proof fn other_phase_has_no_turns<State, Node: Key + Copy + Owned, Listener: Copy + Owned>(
+  entries: [Entry<State, Node, Listener>],
+  state: State,
+  path: [Node],
+  phase: Phase,
+) {
+  claim identical(
+    turns(entries.filter(entry => entry.phase == phase), state, path, phase),
+    turns(entries, state, path, phase),
+  )
+
+  if entries.size > 0 {
+    other_phase_has_no_turns(entries[..entries.size - 1], state, path, phase)
+  }
 }
 
 // The arrivals at the outermost `count` nodes but the first `kept`. Each node's go to the delegated
