@@ -11,6 +11,7 @@ fn deliver<Node: Key + Copy + Owned, Event: Owned, Listener: Copy + Owned, State
   handle: Handler<State, Node, Event, Listener, E>,
 ) -> Outcome fails E {
   claim fails == (notify failed _) except [handle]
+  claim before notify { notify never failed _ } except [handle]
 
   // The visits are made in order, and none twice.
   claim before notify<Node, Event, Listener>(given, visit, _, _, _) {

@@ -174,8 +174,16 @@ pub fn Router.dispatch<State, Node, Event, Listener, E>(
       and (visits[made].node, visits[made].phase) != (visits[made - 1].node, visits[made - 1].phase)
   } except [handle]
 
+  // Nobody hears anything more once the handler has failed.
+  claim before notify { notify never failed _ } except [handle]
+
+  // Only the handler posts or takes a follow-up, or adds or removes a listener.
   claim never uses Router.post except [handle]
   claim never uses Router.next_posted except [handle]
+  claim never uses Listeners.new except [handle]
+  claim never uses Listeners.add except [handle]
+  claim never uses Listeners.remove except [handle]
+  claim never uses Listeners.remove_all except [handle]
 
   planned = plan_visits(@listeners, state, @route(state, target))
   deliver(event, planned, edit state, edit self, handle)

@@ -77,6 +77,12 @@ pub fn Tracker.move_to<Node, Event, Listener, State, E>(
       handle,
     ]
 
+  // Nobody hears anything more once the handler has failed.
+  claim before Tracker.send_leave { Tracker.send_leave never failed _ } except [handle]
+  claim before Tracker.send_enter {
+    Tracker.send_leave never failed _ and Tracker.send_enter never failed _
+  } except [handle]
+
   // It leaves and enters just what's below the nodes that the two routes share, and all of that.
   claim before Tracker.send_leave { Tracker.send_leave.calls.size < leaves } except [handle]
   claim before Tracker<Node, Event, Listener>.send_enter<State>(_, visit, _, _, _) {
@@ -128,9 +134,15 @@ pub fn Tracker.move_to<Node, Event, Listener, State, E>(
     identical(then.owed, @owed)
   } except [handle]
 
+  claim never uses notify except [Tracker.send_enter, Tracker.send_leave, handle]
+
+  // Only the handler posts or takes a follow-up, or adds or removes a listener.
   claim never uses Router.post except [handle]
   claim never uses Router.next_posted except [handle]
-  claim never uses notify except [Tracker.send_enter, Tracker.send_leave, handle]
+  claim never uses Listeners.new except [handle]
+  claim never uses Listeners.add except [handle]
+  claim never uses Listeners.remove except [handle]
+  claim never uses Listeners.remove_all except [handle]
 
   nodes = router.route(state, target)
   kept = shared_size(@inside, nodes)
@@ -163,6 +175,7 @@ pub fn Tracker.clear<Node, Event, Listener, State, E>(
   claim if succeeds { @owed.is_empty() and @target() is none }
   claim every node: Node { not @is_inside(node) }
   claim fails == (Tracker.send_leave failed _) except [handle]
+  claim before Tracker.send_leave { Tracker.send_leave never failed _ } except [handle]
 
   // Each leave is sent once, or else is still owed.
   claim before Tracker<Node, Event, Listener>.send_leave<State>(_, visit, _, _, _) {
@@ -173,9 +186,15 @@ pub fn Tracker.clear<Node, Event, Listener, State, E>(
   claim Tracker.send_leave.calls.size == old @owed.size - @owed.size except [handle]
   claim identical(@owed, (old @owed).first_items(@owed.size))
   claim Tracker.send_enter never called except [handle]
+  claim never uses notify except [Tracker.send_enter, Tracker.send_leave, handle]
+
+  // Only the handler posts or takes a follow-up, or adds or removes a listener.
   claim never uses Router.post except [handle]
   claim never uses Router.next_posted except [handle]
-  claim never uses notify except [Tracker.send_enter, Tracker.send_leave, handle]
+  claim never uses Listeners.new except [handle]
+  claim never uses Listeners.add except [handle]
+  claim never uses Listeners.remove except [handle]
+  claim never uses Listeners.remove_all except [handle]
 
   @leave_below(0, edit state, edit router, handle)
 }
@@ -197,6 +216,7 @@ fn Tracker.leave_below<Node, Event, Listener, State, E>(
   }
 
   claim fails == (Tracker.send_leave failed _) except [handle]
+  claim before Tracker.send_leave { Tracker.send_leave never failed _ } except [handle]
   claim Tracker.send_leave.calls.size == old @owed.size - @owed.size except [handle]
   claim before Tracker.send_leave { Tracker.send_leave.calls.size < leaves } except [handle]
   claim if succeeds { Tracker.send_leave.calls.size == leaves } except [handle]
