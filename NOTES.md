@@ -6,6 +6,17 @@
 - SPEC.md doesn't say whose leave it is when listeners change while the pointer is inside a node.
   Here a leave goes to exactly the listeners that heard the enter, even to one that has since been
   removed. One that was added in between hears nothing until the next enter.
+- Should a Tracker be impossible to copy? Today it's a plain value, so a whole app can be copied for
+  undo. But one that's kept in the state has to be copied out to be moved, and if a handler does the
+  same during that move, a node gets two leaves and another gets none. `unique type` would refuse
+  that program, along with every program that copies a value holding a tracker.
+- Should `unlisten` refuse another router's id? Today it removes any listener with the same node and
+  number. Telling routers apart would take a name from the user, or access to random numbers.
+- Is depth times delegated listeners what SPEC.md means by "the route's depth and its listeners"?
+  Each is tested against each node below it, so one on every node of a route of 20,000 makes a move
+  take half a second. Equal tests could share their answers, but different ones can't.
+- Should a visit share its listener's value? Today it owns a copy, so a large listener is copied for
+  each event that it hears, unless the user wraps it in `Frozen`. Sharing would change `Visit`'s type.
 
 ## Rules that must always hold
 1. An event goes from the root down to its target and back up, and each listener on the way hears it
@@ -32,3 +43,4 @@
   then left and entered again. One that stays on the route isn't, even if a test's answer has changed.
 - A handler's call that fails counts as delivered. After a failed move, the tracker is at the last
   node that both routes share, and its next move or clear first sends the leaves owed below that.
+  After a failed clear it has no target, but still owes the leaves that it didn't send.

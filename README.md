@@ -67,6 +67,7 @@ demo/main.stet is a longer program, in which fleets intercept orders to their sh
 - **Changes affect only later events.** The route, its listeners and the results of their tests are fixed when a dispatch or a move begins.
 - **Follow-ups** wait until you take them, so an event's default runs before them. Loop with `while router.next_posted() is some((target, event)) { … }`, as the demo does.
 - **Enters and leaves** go to a node's own listeners, and to delegated ones above it whose test it passes. They don't bubble, and can't be stopped. A leave goes to exactly the listeners that heard the enter, even if they or the node have been removed.
+- **Keep a tracker beside your state, not in it.** To move it from a click's handler, make that handler a closure that calls `focus.move_to`, as tests/tracker.tests does. `var focus = state.focus` makes a copy, and if a handler then moves the original, leaves are repeated or lost. To redirect a move from its own enter or leave, note the new target in your state, and move again when the call returns.
 - **A circle of parents** fails with `Cycle`, before any handler is called.
 - **Cost.** A dispatch or a move looks only at the route's nodes and their listeners, and tests each delegated listener at most once for each node below it. A route of a million nodes takes under a second. `unlisten` looks through one node's listeners.
 

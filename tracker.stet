@@ -3,7 +3,8 @@
 part of eventtree
 
 // Follows one pointer or focus, which is inside its target and all of that node's ancestors. Use a
-// Tracker for each, with events that tell them apart.
+// Tracker for each, with events that tell them apart. Keep it beside your State and not in it,
+// since you could only move a copy of it there, and a copy owes the same leaves again.
 //
 // An enter goes to the node's own listeners, and to each delegated listener above it whose test the
 // node passes. The node's leave goes to exactly those, even if the node or the listener has been
@@ -32,7 +33,8 @@ pub fn Tracker.new(take enter: Event, take leave: Event) -> Tracker<Node, Event,
   Tracker { enter, leave }
 }
 
-// Returns the innermost node that the tracker is inside, or none if it's clear.
+// Returns the innermost node that the tracker is inside, or none if there isn't one. After a call
+// that failed, leaves may still be owed even if this is none.
 pub fn Tracker.target(self) -> Node? { @inside.last() }
 
 pub fn Tracker.is_inside(self, node: Node) -> Bool { @inside.has(node) }

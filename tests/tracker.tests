@@ -73,6 +73,18 @@ test "a pointer and a focus don't disturb each other" {
   expect app.screen.news() == "blur menu"
 }
 
+test "a click's handler can move a focus that's kept beside the state" {
+  var app = watching(["menu", "list"]), focus = Tracker<Text, Text, Action>.new("focus", "blur")
+  for target in ["menu", "row 1"] {
+    _ = app.router.dispatch(edit app.screen, target, "click", (screen, router, _, visit) => {
+      focus.move_to(edit screen, edit router, visit.node, handle)
+      :stop
+    })
+  }
+
+  expect app.screen.news() == "focus menu, blur menu, focus list"
+}
+
 test "a handler's failure neither loses a leave nor repeats one" {
   var app = watching(["list", "button"])
   app.router.listen("row 1", :refuse)
