@@ -69,7 +69,7 @@ demo/main.stet is a longer program, in which fleets intercept orders to their sh
 - **Enters and leaves** go to a node's own listeners, and to delegated ones above it whose test it passes. They don't bubble, and can't be stopped. A leave goes to exactly the listeners that heard the enter, even if they or the node have been removed.
 - **Keep a tracker beside your state, not in it.** To move it from a click's handler, make that handler a closure that calls `focus.move_to`, as tests/tracker.tests does. `var focus = state.focus` makes a copy, and if a handler then moves the original, leaves are repeated or lost. To redirect a move from its own enter or leave, note the new target in your state, and move again when the call returns.
 - **A circle of parents** fails with `Cycle`, before any handler is called.
-- **Cost.** A dispatch or a move looks only at the route's nodes and their listeners, and tests each delegated listener at most once for each node below it. A route of a million nodes takes under a second. `unlisten` looks through one node's listeners.
+- **Cost.** A dispatch or a move looks only at the route's nodes and their listeners, and tests each delegated listener at most once for each node below it. A route of a million nodes with a plain listener on each takes under a second, but a delegated listener on each costs the square of the depth. Adding or removing a listener stays quick on a node that has a million. A listener's value is copied for each event that it hears, so wrap a large one in `Frozen`. Tests, events and your state aren't copied.
 
 ## What's proved
 These are proved of the calls that you make, whatever your handler does to the tree or the listeners, and even if it fails.
@@ -80,19 +80,21 @@ These are proved of the calls that you make, whatever your handler does to the t
 - **A stop** lets that node finish its phase, and lets the event reach no other node or phase. An event counts as stopped exactly when some response was `:stop` or `:stop_and_prevent`, and as prevented exactly when one was `:prevent` or `:stop_and_prevent`.
 - **A move** sends the leaves that are owed below the nodes that the old and new routes share, newest first, and then the enters of the new route's other nodes, from the outside in. It sends nothing else, and the tracker ends up inside exactly the target's route. If the handler fails, the move may send only the first of those, and the tracker is inside just the shared nodes.
 - **Enters and leaves** alternate for each listener and node, starting with an enter, and each carries the event that you gave the tracker for it. A clear sends every leave that's owed, unless the handler fails, and then the rest stay owed.
-- **Adding or removing a listener** does just that, and leaves the others as they were. A new listener's id is one that the router hasn't given out before.
+- **A handler's failure** fails the dispatch, move or clear, which calls the handler no more.
+- **Adding or removing a listener** does just that, and leaves the others as they were. A new listener's id is one that the router hasn't given out before. A dispatch, a move or a clear never calls for a listener to be added or removed, except through your handler.
 - **Follow-ups** come out of `next_posted` once each, in the order they were posted. No other call adds to the queue or takes from it, except through your handler.
 
 ### Where the proofs stop
-- They're checked with Int for your types, and with the types of the demo and of test/scale.stet. They take your parent function and tests as given, and suppose that those return.
+- They're checked with Int for your types, and with the types of the demo and of the scripts in test/. They take your parent function and tests as given, and suppose that those return. They rely on the claims of std and of `sorted`.
 - They see the handler through `notify`, a one-line function in delivery.stet. That it passes the call on, and that nothing goes round it, is only tested.
-- Follow-ups are proved against a record that `post` and `next_posted` keep in the router. A dispatch or a move that replaced the whole router, or rewrote that record, would get past them.
+- Follow-ups are proved against a record that `post` and `next_posted` keep in the router. A dispatch or a move that put back an earlier copy of the router or its listeners, or rewrote that record, would get past them.
 - They don't say that the walk to the root ends, so that every circle is found is only tested.
 - They're about one tracker that's used with one router. A copy of a tracker owes the same leaves again.
 
 ### What's only tested
-- tests/model.tests compares random runs with a plain model. Its handlers change the tree and the listeners, post, dispatch and fail. It checks what the handler really hears, that circles are refused, and the whole queue after each step. It also checks two things that no claim says: that a handler's failure ends the call at once, and that a dispatch or a move keeps what the handler changed and changes nothing else of your state or listeners.
+- tests/model.tests compares random runs with a plain model. Its handlers change the tree and the listeners, post, dispatch and fail. It checks what the handler really hears, that circles are refused, and the whole queue after each step. It also checks that a dispatch or a move keeps what the handler changed and changes nothing else of your state or listeners.
 - tests/cost.tests counts the calls of the parent function (once for each node of the route, and never in a clear) and of delegation tests, in small and large trees.
-- test/scale.stet runs trees of a million nodes or listeners, and fails if they take more than a minute of processor time. It takes about two seconds, so it catches work that grows with the tree, but not a small slowdown.
+- test/scale.stet runs trees of a million nodes or listeners, and fails if they take more than a minute of processor time. It takes about three seconds, so it catches work that grows with the tree, but not a small slowdown.
+- test/large_values.stet does the same for large tests, listeners, events and state, and test/churn.stet for removing listeners in different orders.
 
-One thing is checked at run time: the count of listeners that have ever been added can't overflow an Int.
+Two things are checked at run time: the count of listeners that have ever been added can't overflow an Int, and no node can have 2^48 of them.
