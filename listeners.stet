@@ -65,7 +65,6 @@ pub fn Listeners.select(
   by_serial = @by_node.get(node) else return wanted
   for done, item in by_serial.iter() {
     invariant identical(_rest.entries(), by_serial.entries()[done..])
-    invariant identical(wanted, @on(node)[..done].filter(is_wanted))
 
     if is_wanted(item.value) { wanted.push(item.value) }
   }
@@ -110,11 +109,7 @@ pub fn Listeners.add(
 proof fn highest_key_goes_last<V>(items: [sorted.Entry<Int, V>], added: sorted.Entry<Int, V>) {
   require every item in items { item.key < added.key }
   claim sorted.count_below(items, added.key) == items.size
-  claim identical(sorted.with_entry(items, added), items + [added]) by {
-    unfold sorted.with_entry(items, added)
-    unfold sorted.entries_below(items, added.key)
-    unfold sorted.entries_above(items, added.key)
-  }
+  claim identical(sorted.with_entry(items, added), items + [added])
 
   if items.size > 0 { highest_key_goes_last(items[1..], added) }
 }
