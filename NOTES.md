@@ -6,10 +6,6 @@
 - SPEC.md doesn't say whose leave it is when listeners change while the pointer is inside a node.
   Here a leave goes to exactly the listeners that heard the enter, even to one that has since been
   removed. One that was added in between hears nothing until the next enter.
-- Should a Tracker be impossible to copy? Today it's a plain value, so a whole app can be copied for
-  undo. But one that's kept in the state has to be copied out to be moved, and if a handler does the
-  same during that move, a node gets two leaves and another gets none. `unique type` would refuse
-  that program, along with every program that copies a value holding a tracker.
 - Should `unlisten` refuse another router's id? Today it removes any listener with the same node and
   number. Telling routers apart would take a name from the user, or access to random numbers.
 - Is depth times delegated listeners what SPEC.md means by "the route's depth and its listeners"?
@@ -28,6 +24,8 @@
 6. Once a pointer or focus is cleared, I've had a leave for every enter, even for removed nodes.
 7. An event costs no more because the rest of the tree is large or has many listeners.
 8. A posted event waits until I take it, and I take each once, oldest first.
+9. Wherever I keep a tracker, no leave reaches me twice, and clearing it sends every leave that it
+   owes.
 
 ## Other rules
 - A node's delegated and plain listeners take their turns together, in the order they were added.

@@ -67,7 +67,9 @@ demo/main.stet is a longer program, in which fleets intercept orders to their sh
 - **Changes affect only later events.** The route, its listeners and the results of their tests are fixed when a dispatch or a move begins.
 - **Follow-ups** wait until you take them, so an event's default runs before them. Loop with `while router.next_posted() is some((target, event)) { … }`, as the demo does.
 - **Enters and leaves** go to a node's own listeners, and to delegated ones above it whose test it passes. They don't bubble, and can't be stopped. A leave goes to exactly the listeners that heard the enter, even if they or the node have been removed.
-- **Keep a tracker beside your state, not in it.** To move it from a click's handler, make that handler a closure that calls `focus.move_to`, as tests/tracker.tests does. `var focus = state.focus` makes a copy, and if a handler then moves the original, leaves are repeated or lost. To redirect a move from its own enter or leave, note the new target in your state, and move again when the call returns.
+- **A tracker can't be copied,** and nor can a value that holds one, so a program that tries is refused when it's built. You can keep one in a record or a list, and hand it on with the leaves that it owes. A router can be copied.
+- **A tracker that's dropped or overwritten sends no leaves,** so clear it first. A fresh one that you swap into its place is a second tracker, which owes its own leaves. If a handler moves that one, and you then store the first over it, those leaves are lost.
+- **Keep a tracker beside your state, not in it,** since a move needs both at once. To move it from a click's handler, make that handler a closure that calls `focus.move_to`, as tests/tracker.tests does. To redirect a move from its own enter or leave, note the new target in your state, and move again when the call returns.
 - **A circle of parents** fails with `Cycle`, before any handler is called.
 - **Cost.** A dispatch or a move looks only at the route's nodes and their listeners, and tests each delegated listener at most once for each node below it. A route of a million nodes with a plain listener on each takes under a second, but a delegated listener on each costs the square of the depth. Adding or removing a listener stays quick on a node that has a million. A listener's value is copied for each event that it hears, so wrap a large one in `Frozen`. Tests, events and your state aren't copied.
 
@@ -89,12 +91,13 @@ These are proved of the calls that you make, whatever your handler does to the t
 - They see the handler through `notify`, a one-line function in delivery.stet. That it passes the call on, and that nothing goes round it, is only tested.
 - Follow-ups are proved against a record that `post` and `next_posted` keep in the router. A dispatch or a move that put back an earlier copy of the router or its listeners, or rewrote that record, would get past them.
 - They don't say that the walk to the root ends, so that every circle is found is only tested.
-- They're about one tracker that's used with one router. A copy of a tracker owes the same leaves again.
+- They're about one tracker that's used with one router. It's the compiler that refuses a copy of one, and it lets a .tests file make one by writing `copy`.
 
 ### What's only tested
 - tests/model.tests compares random runs with a plain model. Its handlers change the tree and the listeners, post, dispatch and fail. It checks what the handler really hears, that circles are refused, and the whole queue after each step. It also checks that a dispatch or a move keeps what the handler changed and changes nothing else of your state or listeners.
 - tests/cost.tests counts the calls of the parent function (once for each node of the route, and never in a clear) and of delegation tests, in small and large trees.
 - test/scale.stet runs trees of a million nodes or listeners, and fails if they take more than a minute of processor time. It takes about three seconds, so it catches work that grows with the tree, but not a small slowdown.
 - test/large_values.stet does the same for large tests, listeners, events and state, and test/churn.stet for removing listeners in different orders.
+- test/tracker_copies.sh and test/focus_in_state.sh check that programs which copy a tracker are refused, and that a router can be copied.
 
 Two things are checked at run time: the count of listeners that have ever been added can't overflow an Int, and no node can have 2^48 of them.

@@ -3,13 +3,13 @@
 part of eventtree
 
 // Follows one pointer or focus, which is inside its target and all of that node's ancestors. Use a
-// Tracker for each, with events that tell them apart. Keep it beside your State and not in it,
-// since you could only move a copy of it there, and a copy owes the same leaves again.
+// Tracker for each, with events that tell them apart. It can't be copied, since a copy would send
+// the same leaves again. One that's dropped or overwritten sends none, so clear it first.
 //
 // An enter goes to the node's own listeners, and to each delegated listener above it whose test the
 // node passes. The node's leave goes to exactly those, even if the node or the listener has been
 // removed by then. Neither event bubbles, and the handler's response to them is ignored.
-pub type Tracker<Node: Key + Copy + Owned, Event: Owned, Listener: Copy + Owned> {
+pub unique type Tracker<Node: Key + Copy + Owned, Event: Owned, Listener: Copy + Owned> {
   enter: Event,
   leave: Event,
   inside: List<Node> = [],  // From the root down, as the tree was when they were entered.
