@@ -69,9 +69,42 @@ demo/main.stet is a longer program, in which fleets intercept orders to their sh
 - **Enters and leaves** go to a node's own listeners, and to delegated ones above it whose test it passes. They don't bubble, and can't be stopped. A leave goes to exactly the listeners that heard the enter, even if they or the node have been removed.
 - **A tracker can't be copied,** and nor can a value that holds one, so a program that tries is refused when it's built. You can keep one in a record or a list, and hand it on with the leaves that it owes. A router can be copied.
 - **A tracker that's dropped or overwritten sends no leaves,** so clear it first. A fresh one that you swap into its place is a second tracker, which owes its own leaves. If a handler moves that one, and you then store the first over it, those leaves are lost.
-- **Keep a tracker beside your state, not in it,** since a move needs both at once. To move it from a click's handler, make that handler a closure that calls `focus.move_to`, as tests/tracker.tests does. To redirect a move from its own enter or leave, note the new target in your state, and move again when the call returns.
+- **Keep a tracker beside your state, not in it,** since a move needs both at once. To move it from a click's handler, make that handler a closure that calls `focus.move_to`, as tests/tracker.tests does. To move it from its own enter or leave, see "Passing the focus on" below.
 - **A circle of parents** fails with `Cycle`, before any handler is called.
 - **Cost.** A dispatch or a move looks only at the route's nodes and their listeners, and tests each delegated listener at most once for each node below it. A route of a million nodes with a plain listener on each takes under a second, but a delegated listener on each costs the square of the depth. Adding or removing a listener stays quick on a node that has a million. A listener's value is copied for each event that it hears, so wrap a large one in `Frozen`. Tests, events and your state aren't copied.
+
+## Passing the focus on
+A handler can't move the tracker that's calling it. Have it note the new target in your state, and move there when the call returns. Here a label passes the focus on to its field:
+
+```stet
+import local/eventtree { Response, Router, Tracker, Visit }
+
+data Screen { next_focus: Text? = none }
+type Events = Router<Screen, Text, Text, ()>
+
+fn parent_of(_screen: Screen, node: Text) -> Text? { if node != "window" { "window" } else { none } }
+
+fn handle(edit screen: Screen, edit _router: Events, event: Text, visit: Visit<Text, ()>) -> Response {
+  Console.print("{event} {visit.node}")
+  if event == "focus" and visit.node == "label" { screen.next_focus = "field" }
+  :proceed
+}
+
+fn main() {
+  var screen = Screen {}, router = Events.new(parent_of)
+  var focus = Tracker<Text, Text, ()>.new("focus", "blur")
+  for node in ["menu", "label", "field"] { router.listen(node, ()) }
+
+  for target in ["menu", "label"] {
+    screen.next_focus = target
+    while screen.next_focus.take() is some(next) { focus.move_to(edit screen, edit router, next, handle) }
+  }
+
+  focus.clear(edit screen, edit router, handle)
+}
+```
+
+It prints focus menu, blur menu, focus label, blur label, focus field and blur field.
 
 ## What's proved
 These are proved of the calls that you make, whatever your handler does to the tree or the listeners, and even if it fails.

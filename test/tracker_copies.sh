@@ -2,6 +2,7 @@
 # Two trackers that owed the same leaves would each send them, so no program may copy one, wherever
 # it's kept. Each way of copying is tried on each kind of holder, and must be refused. The same code
 # must pass with a router in the tracker's place, which also shows that it has no other fault.
+# That router is for a state that is itself a tracker, which mustn't stop it from being copied.
 set -eu
 mkdir -p tmp
 folder=$(mktemp -d tmp/tracker_copies_XXXXXX)
@@ -29,7 +30,7 @@ for holder in 'Kept' 'Screen' 'Kept?' 'List<Kept>' 'Map<Text, Screen>' 'Box<Kept
     'List.filled(2, held)' \
     'frozen = Frozen.of(held); [frozen.into_owned(), frozen.into_owned()]'
   do
-    if ! check 'Router<Int, Int, Int, Int>' "$holder" "$body"; then
+    if ! check 'Router<eventtree.Tracker<Int, Int, Int>, Int, Int, Int>' "$holder" "$body"; then
       echo "A router in $holder can't be copied by $body: $(cat "$folder/log")"
       code=1
     elif check 'Tracker<Int, Int, Int>' "$holder" "$body"; then
