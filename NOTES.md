@@ -1,18 +1,7 @@
 # Notes
 
 ## Open questions
-- SPEC.md has the handler "returning updated user state". Here the handler is lent the state with
-  `edit`, and returns only whether to stop or prevent. The state then survives a handler that fails.
-- SPEC.md doesn't say whose leave it is when listeners change while the pointer is inside a node.
-  Here a leave goes to exactly the listeners that heard the enter, even to one that has since been
-  removed. One that was added in between hears nothing until the next enter.
-- Should `unlisten` refuse another router's id? Today it removes any listener with the same node and
-  number. Telling routers apart would take a name from the user, or access to random numbers.
-- Is depth times delegated listeners what SPEC.md means by "the route's depth and its listeners"?
-  Each is tested against each node below it, so one on every node of a route of 20,000 makes a move
-  take half a second. Equal tests could share their answers, but different ones can't.
-- Should a visit share its listener's value? Today it owns a copy, so a large listener is copied for
-  each event that it hears, unless the user wraps it in `Frozen`. Sharing would change `Visit`'s type.
+None.
 
 ## Rules that must always hold
 1. An event goes from the root down to its target and back up, and each listener on the way hears it

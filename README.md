@@ -63,7 +63,8 @@ demo/main.stet is a longer program, in which fleets intercept orders to their sh
 | `clear(edit state, edit router, handle)` | Sends every leave that's still owed. |
 | `target()`, `is_inside(node)` | Say where a tracker is. |
 
-- **A handler** returns `:proceed`, `:stop`, `:prevent` or `:stop_and_prevent`. After a stop, that node's other listeners for the same phase still hear the event. A handler may use ports, and if it fails, the call passes its failure on.
+- **A handler** edits your state in place, and returns only `:proceed`, `:stop`, `:prevent` or `:stop_and_prevent`. After a stop, that node's other listeners for the same phase still hear the event. A handler may use ports, and if it fails, the call passes its failure on, and its edits stay.
+- **A listener's id** is good only for the router that gave it out. `unlisten` doesn't check, so another router's id may remove an unrelated listener.
 - **Changes affect only later events.** The route, its listeners and the results of their tests are fixed when a dispatch or a move begins.
 - **Follow-ups** wait until you take them, so an event's default runs before them. Loop with `while router.next_posted() is some((target, event)) { … }`, as the demo does.
 - **Enters and leaves** go to a node's own listeners, and to delegated ones above it whose test it passes. They don't bubble, and can't be stopped. A leave goes to exactly the listeners that heard the enter, even if they or the node have been removed.
@@ -71,7 +72,7 @@ demo/main.stet is a longer program, in which fleets intercept orders to their sh
 - **A tracker that's dropped or overwritten sends no leaves,** so clear it first. A fresh one that you swap into its place is a second tracker, which owes its own leaves. If a handler moves that one, and you then store the first over it, those leaves are lost.
 - **Keep a tracker beside your state, not in it,** since a move needs both at once. To move it from a click's handler, make that handler a closure that calls `focus.move_to`, as tests/tracker.tests does. To move it from its own enter or leave, see "Passing the focus on" below.
 - **A circle of parents** fails with `Cycle`, before any handler is called.
-- **Cost.** A dispatch or a move looks only at the route's nodes and their listeners, and tests each delegated listener at most once for each node below it. A route of a million nodes with a plain listener on each takes under a second, but a delegated listener on each costs the square of the depth. Adding or removing a listener stays quick on a node that has a million. A listener's value is copied for each event that it hears, so wrap a large one in `Frozen`. Tests, events and your state aren't copied.
+- **Cost.** A dispatch or a move looks only at the route's nodes and their listeners, and tests each delegated listener at most once for each node below it. A route of a million nodes with a plain listener on each takes under a second, but a delegated listener on each costs the square of the depth. Adding or removing a listener stays quick on a node that has a million. A visit owns its listener's value, which is copied for each event that it hears, so wrap a large one in `Frozen`. Tests, events and your state aren't copied.
 
 ## Passing the focus on
 A handler can't move the tracker that's calling it. Have it note the new target in your state, and move there when the call returns. Here a label passes the focus on to its field:
