@@ -15,6 +15,7 @@ None.
 8. A posted event waits until I take it, and I take each once, oldest first.
 9. Wherever I keep a tracker, no leave reaches me twice, and clearing it sends every leave that it
    owes.
+10. A circle of parents of any length is refused, and never hangs my program.
 
 ## Other rules
 - A node's delegated and plain listeners take their turns together, in the order they were added.

@@ -71,7 +71,7 @@ demo/main.stet is a longer program, in which fleets intercept orders to their sh
 - **A tracker can't be copied,** and nor can a value that holds one, so a program that tries is refused when it's built. You can keep one in a record or a list, and hand it on with the leaves that it owes. A router can be copied.
 - **A tracker that's dropped or overwritten sends no leaves,** so clear it first. A fresh one that you swap into its place is a second tracker, which owes its own leaves. If a handler moves that one, and you then store the first over it, those leaves are lost.
 - **Keep a tracker beside your state, not in it,** since a move needs both at once. To move it from a click's handler, make that handler a closure that calls `focus.move_to`, as tests/tracker.tests does. To move it from its own enter or leave, see "Passing the focus on" below.
-- **A circle of parents** fails with `Cycle`, before any handler is called.
+- **A circle of parents** fails with `Cycle`, before any handler is called, however long it is.
 - **Cost.** A dispatch or a move looks only at the route's nodes and their listeners, and tests each delegated listener at most once for each node below it. A route of a million nodes with a plain listener on each takes under a second, but a delegated listener on each costs the square of the depth. Adding or removing a listener stays quick on a node that has a million. A visit owns its listener's value, which is copied for each event that it hears, so wrap a large one in `Frozen`. Tests, events and your state aren't copied.
 
 ## Passing the focus on
@@ -129,6 +129,7 @@ These are proved of the calls that you make, whatever your handler does to the t
 
 ### What's only tested
 - tests/model.tests compares random runs with a plain model. Its handlers change the tree and the listeners, post, dispatch and fail. It checks what the handler really hears, that circles are refused, and the whole queue after each step. It also checks that a dispatch or a move keeps what the handler changed and changes nothing else of your state or listeners.
+- route.tests and tests/circles.tests try circles of up to 100,000 nodes, as far again from the target.
 - tests/cost.tests counts the calls of the parent function (once for each node of the route, and never in a clear) and of delegation tests, in small and large trees.
 - test/scale.stet runs trees of a million nodes or listeners, and fails if they take more than a minute of processor time. It takes about three seconds, so it catches work that grows with the tree, but not a small slowdown.
 - test/large_values.stet does the same for large tests, listeners, events and state, and test/churn.stet for removing listeners in different orders.

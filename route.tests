@@ -21,3 +21,14 @@ test "a circle of any size is found, however far from the target" {
 
   expect steps <= 2 * (tail + circle)
 }
+
+test "a long or distant circle is found before the walk is twice its length" {
+  tail = each(0, 1, 257, 4_099, 100_003)
+  circle = each(1, 2, 257, 4_099, 100_003)
+  var steps = 0
+  expect route_to(0, node => {
+    steps += 1
+    if steps > 2 * (tail + circle) { panic("the walk has missed the circle") }
+    if node + 1 < tail + circle { node + 1 } else { tail }
+  }) fails Cycle {}
+}
