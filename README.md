@@ -111,6 +111,7 @@ It prints focus menu, blur menu, focus label, blur label, focus field and blur f
 These are proved of the calls that you make, whatever your handler does to the tree or the listeners, and even if it fails.
 
 - **The route** is the target's chain of parents as it was when the call began, from the root down. A target that has such a chain is never refused. A call that's refused calls no handler, and leaves a tracker as it was.
+- **A circle of parents** is refused, however long it is and however far from the target. The walk up the tree stops before it has more than twice as many nodes as the circle and the way to it.
 - **A dispatch** gives your event to the route's capture listeners from the root down, and then to its bubble listeners back up, each node's in the order they were added. Nobody else hears it, and nobody hears it twice. They all hear it unless the handler stops or fails.
 - **A delegated listener** has a turn in a dispatch exactly when a node below it on the route passes its test, and its subject is the one nearest to the target. It only hears enters for nodes below it that pass its test.
 - **A stop** lets that node finish its phase, and lets the event reach no other node or phase. An event counts as stopped exactly when some response was `:stop` or `:stop_and_prevent`, and as prevented exactly when one was `:prevent` or `:stop_and_prevent`.
@@ -124,7 +125,7 @@ These are proved of the calls that you make, whatever your handler does to the t
 - They're checked with Int for your types, and with the types of the demo and of the scripts in test/. They take your parent function and tests as given, and suppose that those return. They rely on the claims of std and of `sorted`.
 - They see the handler through `notify`, a one-line function in delivery.stet. That it passes the call on, and that nothing goes round it, is only tested.
 - Follow-ups are proved against a record that `post` and `next_posted` keep in the router. A dispatch or a move that put back an earlier copy of the router or its listeners, or rewrote that record, would get past them.
-- They don't say that the walk to the root ends, so that every circle is found is only tested.
+- A parent function that gives new nodes forever has no circle and no root, and is followed until memory runs out.
 - They're about one tracker that's used with one router. It's the compiler that refuses a copy of one, and it lets a .tests file make one by writing `copy`.
 
 ### What's only tested

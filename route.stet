@@ -25,8 +25,29 @@ pub fn route_to<Node: Key + Copy + Owned>(target: Node, parent_of: fn(Node) -> N
     if is_route(chain, target, parent_of) { succeeds and result == chain }
   }
 
+  // A circle is refused. The loop's first invariant says how soon.
+  claim every walk: List<Node> {
+    if ends_in_circle(walk, target, parent_of) { fails }
+  }
+
+  claim terminates
+
   var nodes: List<Node> = [target]
   while parent_of(nodes[nodes.size - 1]) is some(parent) {
+    decreases Int.max_value() - nodes.size
+
+    // Keep this one, though no claim needs it. A walk that missed a circle would still meet them
+    // all, by ending when its list could grow no more.
+    invariant every walk: List<Node> {
+      if ends_in_circle(walk, target, parent_of) { nodes.size <= 2 * walk.size }
+    }
+
+    invariant every walk: List<Node> {
+      if ends_in_circle(walk, target, parent_of) { walk.has(nodes[nodes.size - 1]) }
+    }
+
+    invariant is_walk(nodes, target, parent_of)
+    invariant every i in 1..nodes.size { nodes[i] != nodes[i / 2] }
     invariant every chain: List<Node> {
       if is_route(chain, target, parent_of) {
         nodes.size <= chain.size
@@ -46,6 +67,11 @@ pub fn route_to<Node: Key + Copy + Owned>(target: Node, parent_of: fn(Node) -> N
     }
 
     nodes.push(parent)
+    prove every walk: List<Node> {
+      if ends_in_circle(walk, target, parent_of) { nodes.size <= 2 * walk.size }
+    } by {
+      circle_is_met(nodes, walk, target, parent_of)
+    }
   }
 
   nodes.reverse()
@@ -80,6 +106,108 @@ proof fn route_is_distinct<Node: Equal + Exact>(
 
   if nodes.size > 1 {
     route_is_distinct(nodes[..nodes.size - 1], nodes[nodes.size - 2], parent_of)
+  }
+}
+
+// Whether these nodes lead up from the target, each followed by its parent.
+spec fn is_walk<Node: Equal + Exact>(
+  nodes: [Node],
+  target: Node,
+  parent_of: fn(Node) -> Node?,
+) -> Bool {
+  nodes.size > 0
+    and nodes[0] == target
+    and every i in 1..nodes.size { parent_of(nodes[i - 1]) == nodes[i] }
+}
+
+// Whether they do, and the last one's parent is among them.
+spec fn ends_in_circle<Node: Equal + Exact>(
+  nodes: [Node],
+  target: Node,
+  parent_of: fn(Node) -> Node?,
+) -> Bool {
+  is_walk(nodes, target, parent_of)
+    and any i in 0..nodes.size { parent_of(nodes[nodes.size - 1]) == nodes[i] }
+}
+
+// Floyd's test finds a circle before the walk is more than twice as long as one that just closes
+// it.
+proof fn circle_is_met<Node: Equal + Exact>(
+  nodes: [Node],
+  walk: [Node],
+  target: Node,
+  parent_of: fn(Node) -> Node?,
+) {
+  require is_walk(nodes, target, parent_of), ends_in_circle(walk, target, parent_of)
+  require every i in 1..nodes.size { nodes[i] != nodes[i / 2] }
+  claim nodes.size <= 2 * walk.size
+
+  if nodes.size > 2 * walk.size {
+    walks_agree(nodes, walk, walk.size, target, parent_of)
+    if walk.find_where(node => parent_of(walk[walk.size - 1]) == node) is some(start) {
+      lap = walk.size - start
+      laps_meet_half(nodes, start, lap, lap, target, parent_of)
+    }
+  }
+}
+
+proof fn walks_agree<Node: Equal + Exact>(
+  a: [Node],
+  b: [Node],
+  count: Int,
+  target: Node,
+  parent_of: fn(Node) -> Node?,
+) {
+  require is_walk(a, target, parent_of),
+    is_walk(b, target, parent_of),
+    0 < count <= min(a.size, b.size)
+  claim every i in 0..count { a[i] == b[i] }
+
+  if count > 1 { walks_agree(a, b, count - 1, target, parent_of) }
+}
+
+// `laps` is the length of some whole laps of a circle that begins at `start`. Once it's at least
+// `start`, the nodes at `laps` and at twice that are the same.
+proof fn laps_meet_half<Node: Equal + Exact>(
+  nodes: [Node],
+  start: Int,
+  lap: Int,
+  laps: Int,
+  target: Node,
+  parent_of: fn(Node) -> Node?,
+) {
+  require is_walk(nodes, target, parent_of), start >= 0, 0 < lap <= laps <= start + lap
+  require nodes.size > 2 * (start + lap)
+  require nodes[start] == nodes[start + lap], nodes[start] == nodes[start + laps]
+  decreases start + lap - laps
+  claim any i in 1..nodes.size { nodes[i] == nodes[i / 2] }
+
+  if laps >= start {
+    walk_repeats(nodes, start, start + laps, laps - start, target, parent_of)
+    prove nodes[2 * laps] == nodes[2 * laps / 2]
+  } else {
+    walk_repeats(nodes, start, start + lap, laps, target, parent_of)
+    laps_meet_half(nodes, start, lap, laps + lap, target, parent_of)
+  }
+}
+
+proof fn walk_repeats<Node: Equal + Exact>(
+  nodes: [Node],
+  first: Int,
+  again: Int,
+  steps: Int,
+  target: Node,
+  parent_of: fn(Node) -> Node?,
+) {
+  require is_walk(nodes, target, parent_of),
+    0 <= first < again,
+    steps >= 0,
+    again + steps < nodes.size
+  require nodes[first] == nodes[again]
+  claim nodes[first + steps] == nodes[again + steps]
+
+  if steps > 0 {
+    walk_repeats(nodes, first, again, steps - 1, target, parent_of)
   }
 }
 
