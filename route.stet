@@ -184,7 +184,6 @@ proof fn laps_meet_half<Node: Equal + Exact>(
 
   if laps >= start {
     walk_repeats(nodes, start, start + laps, laps - start, target, parent_of)
-    prove nodes[2 * laps] == nodes[2 * laps / 2]
   } else {
     walk_repeats(nodes, start, start + lap, laps, target, parent_of)
     laps_meet_half(nodes, start, lap, laps + lap, target, parent_of)
