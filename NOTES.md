@@ -4,18 +4,22 @@
 None.
 
 ## Rules that must always hold
-1. An event goes from the root down to its target and back up, and each listener on the way hears it
-   once, in order, unless it's stopped. Nobody else hears it.
+1. A dispatched event goes from the root down to its target and back up, and each listener on the way
+   hears it once, in order, unless it's stopped. Nobody else hears it.
 2. Whatever a handler does to the tree or the listeners, it changes only later events.
 3. Stopping an event never prevents its default, and preventing the default never stops it.
-4. An ancestor that listens on behalf of descendants only hears about ones that pass its test.
+4. An ancestor that listens on behalf of descendants only hears about ones that pass its test. For a
+   leave, or a holder's move, release or cancel, that's the answer at the enter or the press.
 5. I never hear two enters or two leaves in a row for a node, nor a leave first.
 6. Once a pointer or focus is cleared, I've had a leave for every enter, even for removed nodes.
 7. An event costs no more because the rest of the tree is large or has many listeners.
 8. A posted event waits until I take it, and I take each once, oldest first.
-9. Wherever I keep a tracker, no leave reaches me twice, and clearing it sends every leave that it
-   owes.
+9. Wherever I keep a tracker or a pointer, no leave reaches me twice, and clearing it sends every
+   leave that it owes.
 10. A circle of parents of any length is refused, and never hangs my program.
+11. Each listener that hears a press hears exactly one release or cancel for it, before that pointer's
+    next press or by the time it's cleared. Nobody else hears one.
+12. A press makes at most one click, and none if it was cancelled or prevented.
 
 ## Other rules
 - A node's delegated and plain listeners take their turns together, in the order they were added.
@@ -32,3 +36,9 @@ None.
 - A handler's call that fails counts as delivered. After a failed move, the tracker is at the last
   node that both routes share, and its next move or clear first sends the leaves owed below that.
   After a failed clear it has no target, but still owes the leaves that it didn't send.
+- A press's route is the one that it was dispatched along, after its call's cancels and hover.
+- Of a pointer's steps, only the hover, a dispatch and a click look at the tree. So a circle that a
+  handler makes doesn't fail a move or a release to the holders, or a click that was prevented.
+- A pointer's call that's refused for a circle doesn't send the cancels that are owed. They stay owed.
+- If a pointer's clear fails on a cancel, it has sent no leave, and the pointer is where it was.
+- A response to a cancel is ignored.
