@@ -2,10 +2,12 @@
 
 part of eventtree
 
-// Makes the planned visits, until one stops the event and that node's phase is over.
+// Makes the planned visits, until one stops the event and that node's phase is over. It sets
+// `heard` to how many it made, which a press needs to know even if the last of them fails.
 fn deliver<Node: Key + Copy + Owned, Event: Owned, Listener: Copy + Owned, State, E>(
   event: Event,
   planned: [Visit<Node, Listener>],
+  edit heard: Size,
   edit state: State,
   edit router: Router<State, Node, Event, Listener>,
   handle: Handler<State, Node, Event, Listener, E>,
@@ -53,6 +55,7 @@ fn deliver<Node: Key + Copy + Owned, Event: Owned, Listener: Copy + Owned, State
   } except [handle]
 
   var outcome = Outcome {}
+  heard = 0
   for at, visit in planned {
     invariant notify.calls.size == at
     invariant every notify<Node, Event, Listener>(_, earlier, _, _, _) returned _ {
@@ -66,6 +69,7 @@ fn deliver<Node: Key + Copy + Owned, Event: Owned, Listener: Copy + Owned, State
     }
 
     if outcome.is_stopped and not is_same_place(planned[at - 1], visit) { break }
+    heard = at + 1
     response = notify(event, visit, edit state, edit router, handle)
     if response.stops { outcome.is_stopped = true }
     if response.prevents { outcome.is_prevented = true }

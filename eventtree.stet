@@ -5,7 +5,7 @@
 
 pub module
 
-part delivery, tracker
+part delivery, pointer, tracker
 
 import ./listeners { Entry, Listeners }
 import ./route { is_distinct, is_route, route_to, shared_size }
@@ -186,7 +186,8 @@ pub fn Router.dispatch<State, Node, Event, Listener, E>(
   claim never uses Listeners.remove_all except [handle]
 
   planned = plan_visits(@listeners, state, @route(state, target))
-  deliver(event, planned, edit state, edit self, handle)
+  var heard: Size = 0
+  deliver(event, planned, edit heard, edit state, edit self, handle)
 }
 
 // The nodes from the root down to the target, by the user's parent function.

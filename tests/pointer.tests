@@ -1,0 +1,183 @@
+import eventtree { Cycle, Outcome, Pointer, Response, Router, Visit }
+
+// What a listener does when it hears an event, besides noting it.
+type Reaction = answer(Response) | move(Text, Text) | replace_row | refuse
+data Refused {}
+
+// Reactions are keyed by what's heard, such as "press W".
+data Screen {
+  parents: Map<Text, Text>,
+  reactions: Map<Text, Reaction> = Map(),
+  heard: List<Text> = [],
+  visits: List<Visit<Text, Text>> = [],
+}
+
+type Events = Router<Screen, Text, Text, Text>
+type Mouse = Pointer<Text, Text, Text>
+
+type App {
+  screen: Screen,
+  router: Events,
+  pointer: Mouse = Mouse.new("enter", "leave", "cancel"),
+  outcome: Outcome = Outcome {},  // Of the last press or move.
+}
+
+fn parent_of(screen: Screen, node: Text) -> Text? { screen.parents.get(node) }
+
+fn is_row(screen: Screen, node: Text) -> Bool {
+  screen.parents.has(node) and node.starts_with("row")
+}
+
+fn handle(
+  edit screen: Screen,
+  edit router: Events,
+  event: Text,
+  visit: Visit<Text, Text>,
+) -> Response {
+  // R1 is the listener R with the subject "row 1".
+  row = visit.subject.strip_prefix("row ") else ""
+  words = "{event} {visit.listener}{row}"
+  screen.heard.push(words)
+  screen.visits.push(visit)
+  reaction = screen.reactions.get(words) else return :proceed
+  match reaction {
+    :answer(response) => return response
+    :move(node, parent) => screen.parents[node] = parent
+    :replace_row => {
+      screen.parents.swap_remove(visit.subject)
+      router.unlisten(visit.id)
+      router.listen("list", "N")
+    }
+    :refuse => fail Refused {}
+  }
+
+  :proceed
+}
+
+fn new_app() -> App {
+  parents: Map<Text, Text> = Map.of_pairs([
+    ("thumb", "window"),
+    ("list", "window"),
+    ("row 1", "list"),
+    ("row 2", "list"),
+    ("label", "row 1"),
+    ("icon", "row 1"),
+  ])
+
+  var router = Events.new(parent_of)
+  router.listen("window", "W", :capture)
+  router.listen("thumb", "T")
+  router.delegate("list", is_row, "R")
+  App { screen: Screen { parents }, router }
+}
+
+// Replaces all of the reactions.
+fn App.react(edit self, heard: [Text], reaction: Reaction) {
+  @screen.reactions = Map.of(heard, words => (words, reaction))
+}
+
+// Returns what has been heard since the last time, as do the calls below.
+fn App.news(edit self) -> Text { replace(edit @screen.heard, []).join(", ") }
+
+fn App.move(edit self, target: Text) -> Text {
+  @outcome = @pointer.move_to(edit @screen, edit @router, target, "move", handle)
+  @news()
+}
+
+fn App.press(edit self, target: Text) -> Text {
+  @outcome = @pointer.press(edit @screen, edit @router, target, "press", handle)
+  @news()
+}
+
+fn App.cancel(edit self) -> Text {
+  @pointer.cancel(edit @screen, edit @router, handle)
+  @news()
+}
+
+fn App.clear(edit self) -> Text {
+  @pointer.clear(edit @screen, edit @router, handle)
+  @news()
+}
+
+test "holders hear a drag and a cancel with the visits of the press" {
+  var app = new_app()
+  expect app.move("label") == "enter W, enter R1, move W, move R1"
+  expect app.press("label") == "press W, press R1"
+  pressed = copy app.screen.visits.last_items(2)
+  expect app.move("thumb") == "leave R1, enter T, move W, move R1"
+  expect app.screen.visits.last_items(2) == pressed
+  expect app.pointer.is_inside("window") and not app.pointer.is_inside("list")
+  expect app.cancel() == "cancel W, cancel R1" and app.screen.visits.last_items(2) == pressed
+  expect app.move("thumb") == "move W, move T"
+}
+
+test "a press that nobody hears is still held" {
+  var app = new_app()
+  expect app.press("desktop") == "" and app.pointer.pressed() == "desktop"
+  expect app.move("thumb") == "enter W, enter T"
+}
+
+test "another press, a clear and a cancel each end a press" {
+  var app = new_app()
+  expect app.press("thumb") == "enter W, enter T, press W, press T"
+  expect app.press("label") == "cancel W, cancel T, leave T, enter R1, press W, press R1"
+  expect app.clear() == "cancel W, cancel R1, leave R1, leave W"
+  expect app.clear() == ""
+  expect app.press("thumb") == "enter W, enter T, press W, press T"
+  expect app.cancel() == "cancel W, cancel T"
+  expect app.pointer.target() == "thumb" and app.pointer.pressed() is none
+}
+
+test "each step of a press sees what the ones before it changed" {
+  var app = new_app()
+  _ = app.press("thumb")
+  app.screen.reactions["cancel T"] = :move("label", "row 2")
+  app.screen.reactions["enter R2"] = :move("label", "thumb")
+  expect app.press("label") == "cancel W, cancel T, leave T, enter R2, press W, press T"
+}
+
+test "a failure during a drag ends the press, and every holder is cancelled" {
+  (failing, heard, rest) = each(
+    ("leave T", "leave T", "enter R1, move W, move R1"),
+    ("move W", "leave T, enter R1, move W", "move W, move R1"),
+  )
+
+  var app = new_app()
+  _ = app.press("thumb")
+  app.react([failing], :refuse)
+  expect app.move("label") fails Refused {}
+  expect app.news() == heard and app.pointer.pressed() is none
+  app.screen.reactions.clear()
+  expect app.move("label") == "cancel W, cancel T, {rest}"
+}
+
+test "a clear that fails on a cancel leaves the rest owed, even past a refused call" {
+  var app = new_app()
+  _ = app.press("thumb")
+  app.react(["cancel W"], :refuse)
+  expect app.clear() fails Refused {}
+  expect app.news() == "cancel W" and app.pointer.target() == "thumb"
+
+  app.screen.parents["window"] = "thumb"
+  expect app.move("thumb") fails Cycle {}
+  expect app.press("thumb") fails Cycle {}
+  expect app.news() == "" and app.clear() == "cancel T, leave T, leave W"
+}
+
+test "pointers that share a router each have their own press" {
+  var app = new_app(), finger = Mouse.new("over", "out", "lost")
+  _ = app.press("thumb")
+  _ = finger.press(edit app.screen, edit app.router, "label", "touch", handle)
+  expect app.news() == "over W, over R1, touch W, touch R1"
+  expect app.move("row 2") == "leave T, enter R2, move W, move T"
+  expect app.cancel() == "cancel W, cancel T" and finger.pressed() == "label"
+  finger.clear(edit app.screen, edit app.router, handle)
+  expect app.news() == "lost W, lost R1, out R1, out W"
+}
+
+test "a pointer that's overwritten sends nothing" {
+  var app = new_app()
+  _ = app.press("thumb")
+  app.pointer = Mouse.new("enter", "leave", "cancel")
+  expect app.clear() == ""
+}
