@@ -25,6 +25,9 @@ pub unique type Pointer<Node: Key + Copy + Owned, Event: Owned, Listener: Copy +
 
 type Press<Node: Key + Copy + Owned> { route: List<Node>, is_prevented: Bool }
 
+// The node that a release clicked, and the outcome of the click's dispatch.
+pub data Click<Node: Key + Copy + Owned> { node: Node, outcome: Outcome }
+
 // `enter`, `leave` and `cancel` are the events that the handler will be given.
 pub fn Pointer.new(
   take enter: Event,
@@ -56,12 +59,7 @@ pub fn Pointer.move_to<Node, Event, Listener, State, E>(
   event: Event,
   handle: Handler<State, Node, Event, Listener, E>,
 ) -> Outcome fails Cycle | E {
-  router.refuse_circle(state, target)
-
-  // The press is only put back at the end, so that any failure ends it.
-  held = @held.take()
-  if held is none { @cancel(edit state, edit router, handle) }
-  @hover.move_to(edit state, edit router, target, handle)
+  held = @approach(target, edit state, edit router, handle)
   if held is none { return router.dispatch(edit state, target, event, handle) }
 
   outcome = @send_drag(event, edit state, edit router, handle)
@@ -83,6 +81,25 @@ pub fn Pointer.press<Node, Event, Listener, State, E>(
   @cancel(edit state, edit router, handle)
   @hover.move_to(edit state, edit router, target, handle)
   @send_press(target, event, edit state, edit router, handle)
+}
+
+// Hovers over the target, sends the event to the holders and ends the press. Unless the press or
+// the release was prevented, it then dispatches `click` to the deepest node that's shared, from the
+// root down, by the press's route as it was and the target's as it is now. It returns none if there
+// was no click. With no press held, nobody hears the event.
+pub fn Pointer.release<Node, Event, Listener, State, E>(
+  edit self,
+  edit state: State,
+  edit router: Router<State, Node, Event, Listener>,
+  target: Node,
+  event: Event,
+  click: Event,
+  handle: Handler<State, Node, Event, Listener, E>,
+) -> Click<Node>? fails Cycle | E {
+  press = try @approach(target, edit state, edit router, handle)
+  outcome = let_go(edit @holders, event, edit state, edit router, handle)
+  if press.is_prevented or outcome.is_prevented { return none }
+  router.send_click(edit state, press.route, target, click, handle)
 }
 
 // Ends any press without a click, and sends its holders the cancel event. It leaves the hover
@@ -107,6 +124,22 @@ pub fn Pointer.clear<Node, Event, Listener, State, E>(
 ) fails E {
   @cancel(edit state, edit router, handle)
   @hover.clear(edit state, edit router, handle)
+}
+
+// Takes the steps that come before a move's or a release's own event. It removes the press that's
+// held and returns it, so that any failure from here on ends that press.
+fn Pointer.approach<Node, Event, Listener, State, E>(
+  edit self,
+  target: Node,
+  edit state: State,
+  edit router: Router<State, Node, Event, Listener>,
+  handle: Handler<State, Node, Event, Listener, E>,
+) -> Press<Node>? fails Cycle | E {
+  router.refuse_circle(state, target)
+  held = @held.take()
+  if held is none { @cancel(edit state, edit router, handle) }
+  @hover.move_to(edit state, edit router, target, handle)
+  held
 }
 
 // The route isn't kept for the steps that follow, since each must see what handlers have changed.
@@ -172,4 +205,17 @@ fn let_go<Node: Key + Copy + Owned, Event: Owned, Listener: Copy + Owned, State,
   }
 
   outcome
+}
+
+// Dispatches a click to the last node that a press's route shares with the target's, if any.
+fn Router.send_click<State, Node, Event, Listener, E>(
+  edit self,
+  edit state: State,
+  pressed: [Node],
+  target: Node,
+  click: Event,
+  handle: Handler<State, Node, Event, Listener, E>,
+) -> Click<Node>? fails Cycle | E {
+  node = try pressed[..shared_size(pressed, @route(state, target))].last()
+  Click { node, outcome: @dispatch(edit state, node, click, handle) }
 }

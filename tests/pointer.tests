@@ -1,4 +1,4 @@
-import eventtree { Cycle, Outcome, Pointer, Response, Router, Visit }
+import eventtree { Click, Cycle, Outcome, Pointer, Response, Router, Visit }
 
 // What a listener does when it hears an event, besides noting it.
 type Reaction = answer(Response) | move(Text, Text) | replace_row | refuse
@@ -20,6 +20,7 @@ type App {
   router: Events,
   pointer: Mouse = Mouse.new("enter", "leave", "cancel"),
   outcome: Outcome = Outcome {},  // Of the last press or move.
+  click: Click<Text>? = none,     // Of the last release.
 }
 
 fn parent_of(screen: Screen, node: Text) -> Text? { screen.parents.get(node) }
@@ -89,6 +90,11 @@ fn App.press(edit self, target: Text) -> Text {
   @news()
 }
 
+fn App.release(edit self, target: Text) -> Text {
+  @click = @pointer.release(edit @screen, edit @router, target, "release", "click", handle)
+  @news()
+}
+
 fn App.cancel(edit self) -> Text {
   @pointer.cancel(edit @screen, edit @router, handle)
   @news()
@@ -97,6 +103,66 @@ fn App.cancel(edit self) -> Text {
 fn App.clear(edit self) -> Text {
   @pointer.clear(edit @screen, edit @router, handle)
   @news()
+}
+
+test "a drag goes to the holders, wherever it leads" {
+  var app = new_app()
+  expect app.press("thumb") == "enter W, enter T, press W, press T"
+  expect app.move("label") == "leave T, enter R1, move W, move T"
+  expect app.screen.visits.last_items(2).all(visit => visit.target == "thumb")
+  expect app.pointer.target() == "label" and app.pointer.pressed() == "thumb"
+  expect app.release("label") == "release W, release T, click W"
+  expect app.click?.node == "window" and app.pointer.pressed() is none
+  expect app.move("label") == "move W, move R1"
+}
+
+test "a click lands on the deepest node that the two routes share" {
+  var app = new_app()
+  expect app.press("label") == "enter W, enter R1, press W, press R1"
+  expect app.release("icon") == "release W, release R1, click W, click R1"
+  expect app.click?.node == "row 1"
+  expect app.release("icon") == "" and app.click is none
+  expect app.press("label") == "press W, press R1"
+  expect app.release("row 2") == "leave R1, enter R2, release W, release R1, click W"
+  expect app.click?.node == "list"
+}
+
+test "a stop cuts short a press or a click, but not a drag or a release" {
+  var app = new_app()
+  app.react(["press W"], :answer(:stop))
+  expect app.press("label") == "enter W, enter R1, press W" and app.outcome.is_stopped
+  expect app.release("label") == "release W, click W, click R1"
+  app.screen.reactions.clear()
+  expect app.press("label") == "press W, press R1"
+  app.react(["move W", "release W", "click W"], :answer(:stop))
+  expect app.move("label") == "move W, move R1" and not app.outcome.is_stopped
+  expect app.release("label") == "release W, release R1, click W"
+  expect app.click == Click { node: "label", outcome: Outcome { is_stopped: true } }
+}
+
+test "preventing a press or a release prevents the click, and preventing a move doesn't" {
+  var app = new_app()
+  app.react(["press T"], :answer(:prevent))
+  expect app.press("thumb") == "enter W, enter T, press W, press T"
+  expect app.release("thumb") == "release W, release T" and app.click is none
+
+  app.react(["release T"], :answer(:prevent))
+  expect app.press("thumb") == "press W, press T"
+  expect app.release("thumb") == "release W, release T" and app.click is none
+
+  app.react(["move T"], :answer(:prevent))
+  expect app.press("thumb") == "press W, press T"
+  expect app.move("thumb") == "move W, move T" and app.outcome.is_prevented
+  expect app.release("thumb") == "release W, release T, click W, click T"
+}
+
+test "a holder that's removed still hears the drag and the release" {
+  var app = new_app()
+  app.react(["press R1"], :replace_row)
+  expect app.press("label") == "enter W, enter R1, press W, press R1"
+  expect app.move("row 2") == "leave R1, move W, move R1"
+  expect app.release("row 2") == "release W, release R1, click W, click N"
+  expect app.click?.node == "list"
 }
 
 test "holders hear a drag and a cancel with the visits of the press" {
@@ -126,6 +192,47 @@ test "another press, a clear and a cancel each end a press" {
   expect app.press("thumb") == "enter W, enter T, press W, press T"
   expect app.cancel() == "cancel W, cancel T"
   expect app.pointer.target() == "thumb" and app.pointer.pressed() is none
+  expect app.release("thumb") == "" and app.click is none
+}
+
+test "a failed release or press leaves a cancel owed to each holder that had no release" {
+  var app = new_app()
+  expect app.press("thumb") == "enter W, enter T, press W, press T"
+  app.react(["release W", "press W"], :refuse)
+  expect app.release("thumb") fails Refused {}
+  expect app.news() == "release W" and app.pointer.pressed() is none
+  expect app.move("thumb") == "cancel T, move W, move T"
+  expect app.press("thumb") fails Refused {}
+  expect app.news() == "press W" and app.pointer.pressed() is none
+  expect app.release("thumb") == "cancel W" and app.click is none
+}
+
+test "a press outlasts a refused release, and clicks by its route as it was" {
+  var app = new_app()
+  expect app.press("label") == "enter W, enter R1, press W, press R1"
+  app.screen.parents["list"] = "row 2"
+  expect app.release("row 2") fails Cycle {}
+  expect app.news() == "" and app.pointer.target() == "label" and app.pointer.pressed() == "label"
+  app.screen.parents["list"] = "window"
+  app.screen.parents["row 1"] = "window"
+  expect app.release("label") == "leave R1, release W, release R1, click W"
+  expect app.click?.node == "window"
+}
+
+test "there's no click if the roots differ, even on the node that was pressed" {
+  var app = new_app()
+  _ = app.press("thumb")
+  app.react(["release T"], :move("window", "desktop"))
+  expect app.release("thumb") == "release W, release T" and app.click is none
+}
+
+test "a circle that the hover makes is only met by the click" {
+  var app = new_app()
+  _ = app.press("thumb")
+  app.react(["enter R1"], :move("list", "label"))
+  expect app.release("label") fails Cycle {}
+  expect app.news() == "leave T, enter R1, release W, release T"
+  expect app.pointer.pressed() is none and app.cancel() == ""
 }
 
 test "each step of a press sees what the ones before it changed" {
