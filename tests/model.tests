@@ -1,15 +1,24 @@
 // Runs random steps through the package and through a slow, plain model, whose handlers change the
 // tree and the listeners as they go, post and dispatch other events, and sometimes fail.
-import eventtree { Cycle, ListenerId, Outcome, Phase, Response, Router, Tracker, Visit }
+import eventtree { Cycle, ListenerId, Outcome, Phase, Pointer, Response, Router, Tracker, Visit }
 import random
 
 const node_count = 6
 
 type Node = Int where 0 <= it < node_count
 
+// There are two pointers and then a tracker, which all share a router.
+const pointer_count = 2
+const tracker_id = pointer_count
+
+type PointerId = Int where 0 <= it < pointer_count
+type Who = Int where 0 <= it <= tracker_id
+type Kind = enter | leave | move | press | release | cancel | click
+type Action = move(Node) | press(Node) | release(Node) | cancel | clear
+
 // Each follow-up has its own number, so that one can't be mistaken for another. An echo is
 // dispatched from inside a handler, and has no echo of its own.
-type Event = click | enter | leave | follow_up(Int) | echo
+type Event = click | sent(Who, Kind) | follow_up(Int) | echo
 
 type Change =
   | nothing
@@ -21,13 +30,30 @@ type Change =
   | post(Node)
   | dispatch(Node)
 
-data Script { change: Change, response: Response, is_failing: Bool }
+// A script with `only_on` does nothing for other events, so that a listener can hear a press
+// quietly and then fail on its release.
+data Script { change: Change, response: Response, is_failing: Bool, only_on: Kind? = none }
+
+const quiet = Script { change: :nothing, response: :proceed, is_failing: false }
+
+fn Script.on(self, event: Event) -> Script {
+  if @only_on is none or (event is :sent(_, kind) and @only_on == kind) { self } else { quiet }
+}
 
 // A listener's value is its position among all that have been added.
 data Rule { node: Node, phase: Phase, is_delegated: Bool, script: Script, is_live: Bool = true }
 data Heard { event: Event, rule: Int, node: Node, subject: Node, target: Node, phase: Phase }
-type Step = listen(Rule) | change(Change) | click(Node) | take_posted | point(Node) | clear
-type Ending = done(Outcome) | cycle | refused
+
+type Step =
+  | listen(Rule)
+  | change(Change)
+  | click(Node)
+  | take_posted
+  | point(Node)
+  | clear
+  | use_pointer(PointerId, Action)
+
+type Ending = done(Outcome) | clicked(Node, Outcome) | cycle | refused
 data Refused {}
 
 data World {
@@ -40,8 +66,7 @@ data World {
 }
 
 fn plain_rule(node: Node) -> Rule {
-  script = Script { change: :nothing, response: :proceed, is_failing: false }
-  Rule { node, phase: :bubble, is_delegated: false, script }
+  Rule { node, phase: :bubble, is_delegated: false, script: quiet }
 }
 
 fn World.apply(edit self, change: Change) {
@@ -63,10 +88,15 @@ fn World.apply(edit self, change: Change) {
 
 // The model
 
+data Hover { inside: List<Node> = [], entered: List<Heard> = [] }
+
+// It has a route while a press is held.
+data Button { route: List<Node>? = none, is_prevented: Bool = false, holders: List<Heard> = [] }
+
 type Model {
   world: World = World {},
-  inside: List<Node> = [],
-  entered: List<Heard> = [],
+  hovers: List<Hover> = List.filled(pointer_count + 1, Hover {}),
+  buttons: List<Button> = List.filled(pointer_count, Button {}),
   taken: Size = 0,  // How many of the posted events have been taken.
 }
 
@@ -82,7 +112,7 @@ fn Model.route(self, target: Node) -> List<Node>? {
 
 fn Model.call(edit self, heard: Heard) -> Script {
   @world.heard.push(heard)
-  script = @world.rules[heard.rule].script
+  script = @world.rules[heard.rule].script.on(heard.event)
   @world.apply(script.change)
   if script.change is :dispatch(target) and heard.event != :echo {
     ending = @dispatch(target, :echo)
@@ -121,16 +151,21 @@ fn Model.dispatch(edit self, target: Node, event: Event) -> Ending {
   :done(outcome)
 }
 
-// An empty route clears the pointer.
-fn Model.follow(edit self, route: [Node]) -> Ending {
+// An empty route clears the hover.
+fn Model.follow(edit self, who: Who, route: [Node]) -> Ending {
   before = copy @world
-  while route.first_items(@inside.size) != @inside { _ = @inside.pop() }
-  for heard in @entered.filter(heard => not @inside.has(heard.subject)).reversed() {
-    @entered.retain(other => other != heard)
-    if @call(Heard { ..heard, event: :leave }).is_failing { return :refused }
+  while route.first_items(@hovers[who].inside.size) != @hovers[who].inside {
+    _ = @hovers[who].inside.pop()
   }
 
-  for depth in @inside.size..route.size {
+  for heard in @hovers[who].entered
+      .filter(heard => not @hovers[who].inside.has(heard.subject))
+      .reversed() {
+    @hovers[who].entered.retain(other => other != heard)
+    if @call(Heard { ..heard, event: :sent(who, :leave) }).is_failing { return :refused }
+  }
+
+  for depth in @hovers[who].inside.size..route.size {
     subject = route[depth]
     for node in route[..depth + 1] {
       for number, rule in before.rules {
@@ -142,7 +177,7 @@ fn Model.follow(edit self, route: [Node]) -> Ending {
 
         if not rule.is_live or rule.node != node or not is_for_subject { continue }
         heard = Heard {
-          event: :enter,
+          event: :sent(who, :enter),
           rule: number,
           node,
           subject,
@@ -150,14 +185,83 @@ fn Model.follow(edit self, route: [Node]) -> Ending {
           phase: rule.phase,
         }
 
-        @entered.push(heard)
+        @hovers[who].entered.push(heard)
         if @call(heard).is_failing { return :refused }
       }
     }
   }
 
-  @inside = copy route
+  @hovers[who].inside = copy route
   :done(Outcome {})
+}
+
+// Sends an event to each holder that has had no release or cancel.
+fn Model.tell_holders(edit self, who: PointerId, kind: Kind) -> Ending {
+  var outcome = Outcome {}
+  for heard in copy @buttons[who].holders {
+    if kind != :move { @buttons[who].holders.retain(other => other != heard) }
+    script = @call(Heard { ..heard, event: :sent(who, kind) })
+    if script.is_failing { return :refused }
+    if script.response is :prevent | :stop_and_prevent { outcome.is_prevented = true }
+  }
+
+  :done(outcome)
+}
+
+fn Model.press(edit self, who: PointerId, target: Node) -> Ending {
+  route = @route(target) else return :cycle
+  start = @world.heard.size
+  event = Event.sent(who, :press)
+  ending = @dispatch(target, event)
+  @buttons[who] = Button {
+    route,
+    is_prevented: ending is :done(outcome) and outcome.is_prevented,
+    holders: @world.heard[start..].filter(heard => heard.event == event),
+  }
+
+  ending
+}
+
+fn Model.release(edit self, who: PointerId, target: Node) -> Ending {
+  pressed = @buttons[who].route.take() else return :done(Outcome {})
+  :done(released) = @tell_holders(who, :release) else return :refused
+  if released.is_prevented or @buttons[who].is_prevented { return :done(Outcome {}) }
+
+  var route = @route(target) else return :cycle
+  while pressed.first_items(route.size) != route { _ = route.pop() }
+  node = route.last() else return :done(Outcome {})
+  ending = @dispatch(node, :sent(who, :click))
+  if ending is :done(outcome) { :clicked(node, outcome) } else { ending }
+}
+
+// Takes a pointer's steps in order, until one fails.
+fn Model.act(edit self, who: PointerId, action: Action) -> Ending {
+  if action is :press(_) | :cancel | :clear { @buttons[who].route = none }
+  is_held = @buttons[who].route is not none
+  if not is_held and @tell_holders(who, :cancel) is :refused { return :refused }
+
+  if action is :move(target) | :press(target) | :release(target) {
+    if @follow(who, @route(target) else return :cycle) is :refused { return :refused }
+  }
+
+  match action {
+    :move(_) if is_held => @tell_holders(who, :move)
+    :move(target) => @dispatch(target, :sent(who, :move))
+    :press(target) => @press(who, target)
+    :release(target) => @release(who, target)
+    :cancel => :done(Outcome {})
+    :clear => @follow(who, [])
+  }
+}
+
+fn Model.use_pointer(edit self, who: PointerId, action: Action) -> Ending {
+  if action is :move(target) | :press(target) | :release(target) and @route(target) is none {
+    return :cycle
+  }
+
+  ending = @act(who, action)
+  if ending is :cycle | :refused { @buttons[who].route = none }
+  ending
 }
 
 fn Model.step(edit self, step: Step) -> Ending {
@@ -169,8 +273,9 @@ fn Model.step(edit self, step: Step) -> Ending {
       @taken += 1
       return @dispatch(target, event)
     }
-    :point(target) => return @follow(@route(target) else return :cycle)
-    :clear => return @follow([])
+    :point(target) => return @follow(tracker_id, @route(target) else return :cycle)
+    :clear => return @follow(tracker_id, [])
+    :use_pointer(who, action) => return @use_pointer(who, action)
   }
 
   :done(Outcome {})
@@ -184,7 +289,13 @@ type WorldRouter = Router<State, Node, Event, Int>
 type Real {
   state: State = State {},
   router: WorldRouter = WorldRouter.new(parent_of),
-  pointer: Tracker<Node, Event, Int> = Tracker.new(:enter, :leave),
+  tracker: Tracker<Node, Event, Int> =
+    Tracker.new(:sent(tracker_id, :enter), :sent(tracker_id, :leave)),
+  pointers: List<Pointer<Node, Event, Int>> = [new_pointer(0), new_pointer(1)],
+}
+
+fn new_pointer(who: PointerId) -> Pointer<Node, Event, Int> {
+  Pointer.new(:sent(who, :enter), :sent(who, :leave), :sent(who, :cancel))
 }
 
 fn parent_of(state: State, node: Node) -> Node? { state.world.parents[node] }
@@ -225,7 +336,7 @@ fn handle(
   Visit { listener, id, phase, node, subject, target } = visit
   if id != state.ids[listener] { panic("the visit has another listener's id") }
   state.world.heard.push(Heard { event, rule: listener, node, subject, target, phase })
-  script = state.world.rules[listener].script
+  script = state.world.rules[listener].script.on(event)
   make_change(edit state, edit router, script.change)
   if script.change is :dispatch(other) and event != :echo {
     ending = dispatch(edit state, edit router, other, :echo)
@@ -252,6 +363,28 @@ fn Real.waiting(self) -> List<(Node, Event)> {
   waiting
 }
 
+fn Real.use_pointer(edit self, who: PointerId, action: Action) -> Ending {
+  edit pointer = @pointers[who]
+  match action {
+    :move(target) => {
+      return :done(pointer.move_to(edit @state, edit @router, target, :sent(who, :move), handle))
+    }
+    :press(target) => {
+      return :done(pointer.press(edit @state, edit @router, target, :sent(who, :press), handle))
+    }
+    :release(target) => {
+      (release, click) = (Event.sent(who, :release), Event.sent(who, :click))
+      if pointer.release(edit @state, edit @router, target, release, click, handle) is some(made) {
+        return :clicked(made.node, made.outcome)
+      }
+    }
+    :cancel => pointer.cancel(edit @state, edit @router, handle)
+    :clear => pointer.clear(edit @state, edit @router, handle)
+  }
+
+  :done(Outcome {})
+}
+
 fn Real.step(edit self, step: Step) -> Ending {
   {
     match step {
@@ -261,8 +394,9 @@ fn Real.step(edit self, step: Step) -> Ending {
       :take_posted => if @router.next_posted() is some((target, event)) {
         return dispatch(edit @state, edit @router, target, event)
       }
-      :point(target) => @pointer.move_to(edit @state, edit @router, target, handle)
-      :clear => @pointer.clear(edit @state, edit @router, handle)
+      :point(target) => @tracker.move_to(edit @state, edit @router, target, handle)
+      :clear => @tracker.clear(edit @state, edit @router, handle)
+      :use_pointer(who, action) => return @use_pointer(who, action)
     }
   } catch e {
     return match e {
@@ -314,32 +448,119 @@ fn any_step(edit rng: random.Rng) -> Step {
   }
 }
 
-test "the package agrees with a plain model" (seed: u64) {
-  var rng = random.new(seed), real = Real {}, model = Model {}
-  for _ in 0..80 {
-    step = any_step(edit rng)
-    expect real.step(step) == model.step(step)
-    expect real.state.world == model.world
-    expect real.waiting() == model.world.posted[model.taken..]
-    expect real.pointer.target() == model.inside.last()
-    expect every node in 0..node_count { real.pointer.is_inside(node) == model.inside.has(node) }
+fn any_action(edit rng: random.Rng) -> Action {
+  match rng.below(14) {
+    0..=3 => :move(any_node(edit rng))
+    4..=7 => :press(any_node(edit rng))
+    8..=11 => :release(any_node(edit rng))
+    12 => :cancel
+    else => :clear
   }
 }
 
-// This looks only at what the handler saw, so it doesn't share the model's beliefs.
-test "enters and leaves alternate, and end balanced" (seed: u64) {
-  var rng = random.new(seed), real = Real {}
-  for _ in 0..80 { _ = real.step(any_step(edit rng)) }
-  while real.step(:clear) is :refused {}
+// With pointers, each step is followed by two of theirs, and most scripts are for one kind of
+// event.
+fn any_steps(seed: u64, has_pointers: Bool) -> List<Step> {
+  var rng = random.new(seed), steps = List<Step>()
+  for _ in 0..80 {
+    var step = any_step(edit rng)
+    if has_pointers and rng.below(5) > 0 and edit step is :listen(rule) {
+      rule.script.only_on = Kind.all[rng.below(Kind.all.size)]
+    }
 
-  var inside = Set<(Int, Node)>()
+    steps.push(step)
+    if not has_pointers { continue }
+    for _ in 0..2 {
+      steps.push(:use_pointer(rng.below(pointer_count), any_action(edit rng)))
+    }
+  }
+
+  steps
+}
+
+test "the package agrees with a plain model" (seed: u64) {
+  var real = Real {}, model = Model {}
+  for step in any_steps(seed, has_pointers: each(false, true)) {
+    expect real.step(step) == model.step(step)
+    expect real.state.world == model.world
+    expect real.waiting() == model.world.posted[model.taken..]
+    tracked = model.hovers[tracker_id].inside
+    expect real.tracker.target() == tracked.last()
+    expect every node in 0..node_count { real.tracker.is_inside(node) == tracked.has(node) }
+    for who, pointer in real.pointers {
+      inside = model.hovers[who].inside
+      expect pointer.target() == inside.last()
+      expect every node in 0..node_count { pointer.is_inside(node) == inside.has(node) }
+      expect pointer.pressed() == model.buttons[who].route?.last()
+    }
+  }
+}
+
+// The tests below look only at what the handler saw, so they don't share the model's beliefs.
+
+fn Real.clear_all(edit self) {
+  while @step(:clear) is :refused {}
+  for who in 0..pointer_count {
+    while @step(:use_pointer(who, :clear)) is :refused {}
+  }
+}
+
+test "enters and leaves alternate, and end balanced" (seed: u64) {
+  var real = Real {}
+  for step in any_steps(seed, has_pointers: each(false, true)) { _ = real.step(step) }
+  real.clear_all()
+
+  var inside = Set<(Who, Int, Node)>()
   for heard in real.state.world.heard {
     match heard.event {
-      :click | :follow_up(_) | :echo => {}
-      :enter => expect inside.add((heard.rule, heard.subject))
-      :leave => expect inside.swap_remove((heard.rule, heard.subject))
+      :sent(who, :enter) => expect inside.add((who, heard.rule, heard.subject))
+      :sent(who, :leave) => expect inside.swap_remove((who, heard.rule, heard.subject))
+      else => {}
     }
   }
 
   expect inside.is_empty()
+}
+
+// What one pointer's listeners have heard of its last press.
+data Audit { waiting: Set<Int> = Set(), clicked: Set<Int> = Set(), may_click: Bool = false }
+
+// Checks what pointer 0 has sent since `start`, in a call that wasn't refused.
+fn Audit.check(edit self, action: Action, world: World, start: Size) {
+  var is_new_press = action is :press(_)
+  if is_new_press { self = Audit { waiting: @waiting, may_click: true } }
+  for heard in world.heard[start..] {
+    :sent(0, kind) = heard.event else continue
+    match kind {
+      :press => {
+        if replace(edit is_new_press, false) { expect @waiting.is_empty() }
+        expect @waiting.add(heard.rule)
+      }
+      :release | :cancel => expect @waiting.swap_remove(heard.rule)
+      :click => expect @may_click and @clicked.add(heard.rule)
+      :enter | :leave | :move => {}
+    }
+
+    prevents = world.rules[heard.rule].script.on(heard.event).response.prevents
+    if prevents and kind is :press | :release { @may_click = false }
+    if kind == :cancel and action is not :press(_) { @may_click = false }
+  }
+
+  if action is :release(_) | :cancel | :clear { @may_click = false }
+}
+
+test "a press ends once for each listener that heard it, and clicks at most once" (seed: u64) {
+  var real = Real {}, audit = Audit {}
+  for step in any_steps(seed, has_pointers: true) {
+    start = real.state.world.heard.size
+    is_refused = real.step(step) is :cycle and real.state.world.heard.size == start
+    if step is :use_pointer(0, action) and not is_refused {
+      audit.check(action, real.state.world, start)
+    }
+  }
+
+  start = real.state.world.heard.size
+  real.clear_all()
+  audit.check(:clear, real.state.world, start)
+  expect audit.waiting.is_empty()
 }
