@@ -1,6 +1,6 @@
 // Makes each kind of value that a user hands over large, one at a time, and fails if that slows
 // events down. A run takes a fraction of a second, or minutes if each event copies the value.
-import eventtree { Phase, Response, Router, Tracker, Visit }
+import eventtree { Phase, Pointer, Response, Router, Tracker, Visit }
 import tasks
 
 const ballast_size = 1_000_000
@@ -45,7 +45,8 @@ fn ballast(holder: Holder, large: Holder) -> Ballast {
   List.filled(if holder == large { ballast_size } else { 0 }, 0)
 }
 
-// Gives each row a listener in turn, and points at it, clicks it and leaves it.
+// Gives each row a listener in turn, and points at it, clicks it and leaves it. Then drags a
+// pointer on each.
 fn exercise(large: Holder) {
   var state = State { ballast: ballast(:state, large) }
   var router = BallastRouter.new(parent_of(_, _, ballast(:parent_function, large)))
@@ -71,6 +72,19 @@ fn exercise(large: Holder) {
 
   // The row's listener and two of the root's each hear an enter, a click and a leave.
   if state.heard != 3 * 3 * row_count { fail WrongCount { heard: state.heard } }
+
+  state.heard = 0
+  var mouse = Pointer<Int, Ballast, Ballast>.new(crossing, crossing, crossing)
+  for row in 1..=row_count {
+    for _ in 0..2 { _ = mouse.press(edit state, edit router, row, click, count) }
+    _ = mouse.move_to(edit state, edit router, row, click, count)
+    _ = mouse.release(edit state, edit router, row, click, click, count)
+    mouse.clear(edit state, edit router, count)
+  }
+
+  // The root's two each hear an enter, two presses, a cancel, a move, a release, a click and a
+  // leave.
+  if state.heard != 2 * 8 * row_count { fail WrongCount { heard: state.heard } }
 }
 
 fn main() -> u8 {

@@ -1,14 +1,25 @@
 // Routes events through very deep, very wide and very crowded trees, and fails if that's slow. Each
-// takes about a second. If work grew with the whole tree, with the user's state, with the queue or
-// with the square of a route, it would take hours.
-import eventtree { Response, Router, Tracker, Visit }
+// takes a few seconds at most. If work grew with the whole tree, with the user's state, with the
+// queue or with the square of a route, it would take hours.
+import eventtree { Pointer, Response, Router, Tracker, Visit }
 import tasks
 
 const size = 1_000_000
 const cpu_limit = 60s
 
-type Event = click | enter | leave
-data Tally { clicks: Int = 0, enters: Int = 0, leaves: Int = 0 }
+type Event = click | enter | leave | press | move | release | cancel
+
+data Tally {
+  clicks: Int = 0,
+  enters: Int = 0,
+  leaves: Int = 0,
+  presses: Int = 0,
+  moves: Int = 0,
+  releases: Int = 0,
+  cancels: Int = 0,
+}
+
+data Refused {}
 data WrongTally { got: Tally, expected: Tally }
 
 // The ballast is never read. It makes a copy of the state slow.
@@ -36,12 +47,17 @@ fn count(
     :click => state.tally.clicks += 1
     :enter => state.tally.enters += 1
     :leave => state.tally.leaves += 1
+    :press => state.tally.presses += 1
+    :move => state.tally.moves += 1
+    :release => state.tally.releases += 1
+    :cancel => state.tally.cancels += 1
   }
 
   :proceed
 }
 
-// Points at each target and clicks it, and then clears the pointer.
+// Points at each target and clicks it, and then clears the pointer. Then does the same by a press,
+// a drag and a release.
 fn exercise(name: Str, take router: TallyRouter, targets: [Int], clicks: Int, enters: Int) {
   var state = State { ballast: List.filled(size, 0) }
   var pointer = Tracker<Int, Event, ()>.new(:enter, :leave)
@@ -57,6 +73,49 @@ fn exercise(name: Str, take router: TallyRouter, targets: [Int], clicks: Int, en
   expected = Tally { clicks, enters, leaves: enters }
   if state.tally != expected { fail WrongTally { got: state.tally, expected } }
   Console.print("{name}: {Clock.monotonic() - start}")
+
+  state.tally = Tally {}
+  drag_each(edit state, edit router, targets)
+  dragged = Tally { ..expected, presses: clicks, moves: clicks, releases: clicks }
+  if state.tally != dragged { fail WrongTally { got: state.tally, expected: dragged } }
+}
+
+fn drag_each(edit state: State, edit router: TallyRouter, targets: [Int]) {
+  var pointer = Pointer<Int, Event, ()>.new(:enter, :leave, :cancel)
+  start = Clock.monotonic()
+  for target in targets {
+    _ = pointer.press(edit state, edit router, target, :press, count)
+    _ = pointer.move_to(edit state, edit router, target, :move, count)
+    _ = pointer.release(edit state, edit router, target, :release, :click, count)
+  }
+
+  pointer.clear(edit state, edit router, count)
+  Console.print("  with a button: {Clock.monotonic() - start}")
+}
+
+// A move mustn't copy the press's route, nor a failed cancel the holders that are left.
+fn hold_large_presses() {
+  var state = State { ballast: [] }, router = TallyRouter.new(parent_in_chain)
+  var pointer = Pointer<Int, Event, ()>.new(:enter, :leave, :cancel)
+
+  start = Clock.monotonic()
+  _ = pointer.press(edit state, edit router, size, :press, count)
+  for _ in 0..size {
+    _ = pointer.move_to(edit state, edit router, 1, :move, count)
+  }
+
+  for _ in 0..size { router.listen(1, ()) }
+  _ = pointer.press(edit state, edit router, 1, :press, count)
+  for _ in 0..size {
+    pointer.cancel(edit state, edit router, (lent_state, lent_router, event, visit) => {
+      _ = count(edit lent_state, edit lent_router, event, visit)
+      fail Refused {}
+    }) catch _ {}
+  }
+
+  expected = Tally { presses: size, cancels: size }
+  if state.tally != expected { fail WrongTally { got: state.tally, expected } }
+  Console.print("a long drag, and a million cancels that fail: {Clock.monotonic() - start}")
 }
 
 fn click_one_shot_listeners() {
@@ -100,4 +159,5 @@ fn exercise_all() {
   for _ in 0..size { crowded.delegate(1, is_even, ()) }
   exercise("a million listeners on one node", crowded, [2, 3], 2 * size, size)
   click_one_shot_listeners()
+  hold_large_presses()
 }

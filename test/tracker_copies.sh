@@ -3,6 +3,7 @@
 # it's kept. Each way of copying is tried on each kind of holder, and must be refused. The same code
 # must pass with a router in the tracker's place, which also shows that it has no other fault.
 # That router is for a state that is itself a tracker, which mustn't stop it from being copied.
+# A pointer owes leaves and cancels, and is tried in the same ways.
 set -eu
 mkdir -p tmp
 folder=$(mktemp -d tmp/tracker_copies_XXXXXX)
@@ -35,6 +36,9 @@ for holder in 'Kept' 'Screen' 'Kept?' 'List<Kept>' 'Map<Text, Screen>' 'Box<Kept
       code=1
     elif check 'Tracker<Int, Int, Int>' "$holder" "$body"; then
       echo "A tracker in $holder is copied by $body"
+      code=1
+    elif check 'Pointer<Int, Int, Int>' "$holder" "$body"; then
+      echo "A pointer in $holder is copied by $body"
       code=1
     fi
   done

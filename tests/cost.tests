@@ -1,12 +1,12 @@
 // Counts the calls that a dispatch or a move makes of the user's functions. A stored function can't
 // keep a count, so the counting is done by the claims of `expect_calls`.
-import eventtree { Phase, Response, Router, Tracker, Visit }
+import eventtree { Phase, Pointer, Response, Router, Tracker, Visit }
 
 // The tree is a full binary one, whose root is 1. A node's route has one node for each of its bits.
 data Tree {}
-type Event = click | enter | leave
+type Event = click | enter | leave | button
 type TreeRouter = Router<Tree, Int, Event, ()>
-type Step = click(Int) | point(Int) | clear
+type Step = click(Int) | point(Int) | clear | move(Int) | press(Int) | release(Int) | cancel
 
 fn parent_of(_tree: Tree, node: Int) -> Int? {
   if node > 1 { node / 2 } else { none }
@@ -32,6 +32,7 @@ fn expect_calls(size: Int, steps: [Step], parents: Int, tests: Int) {
 
   var tree = Tree {}, router = TreeRouter.new(parent_of)
   var pointer = Tracker<Int, Event, ()>.new(:enter, :leave)
+  var mouse = Pointer<Int, Event, ()>.new(:enter, :leave, :button)
   for node in 1..=size {
     router.listen(node, ())
     for phase in Phase.all { router.delegate(node, is_even, (), phase) }
@@ -41,7 +42,14 @@ fn expect_calls(size: Int, steps: [Step], parents: Int, tests: Int) {
     match step {
       :click(target) => _ = router.dispatch(edit tree, target, :click, handle)
       :point(target) => pointer.move_to(edit tree, edit router, target, handle)
-      :clear => pointer.clear(edit tree, edit router, handle)
+      :move(target) => _ = mouse.move_to(edit tree, edit router, target, :button, handle)
+      :press(target) => _ = mouse.press(edit tree, edit router, target, :button, handle)
+      :release(target) => _ = mouse.release(edit tree, edit router, target, :button, :click, handle)
+      :cancel => mouse.cancel(edit tree, edit router, handle)
+      :clear => {
+        pointer.clear(edit tree, edit router, handle)
+        mouse.clear(edit tree, edit router, handle)
+      }
     }
   }
 }
@@ -78,4 +86,18 @@ test "a deep route is walked once" {
   target = (1 << depth) - 1
   step = each(Step.click(target), Step.point(target))
   expect_calls(1, [step], parents: depth, tests: 2 * (depth - 1))
+}
+
+test "a pointer walks a route to refuse a circle, and again for each step that needs the tree" {
+  (step, parents, tests) = each(
+    // Holders aren't tested again.
+    (Step.move(15), 2 * 4, 0),
+    // A click finds the target's route, and is dispatched to 7.
+    (Step.release(14), 3 * 4 + 3, 2 * 3 + 2 * (2 + 1)),
+    (Step.cancel, 0, 0),
+    (Step.clear, 0, 0),
+  )
+
+  // The press makes the tests of a tracker's first move and of a dispatch.
+  expect_calls(each(15, 2000), [:press(15), step], 3 * 4 + parents, 12 + 12 + tests)
 }
