@@ -16,6 +16,7 @@ fn deliver<Node: Key + Copy + Owned, Event: Owned, Listener: Copy + Owned, State
   claim before notify { notify never failed _ } except [handle]
 
   // The visits are made in order, and none twice.
+  claim heard == notify.calls.size and heard <= planned.size except [handle]
   claim before notify<Node, Event, Listener>(given, visit, _, _, _) {
     notify.calls.size < planned.size
       and identical(visit, planned[notify.calls.size])
@@ -57,7 +58,7 @@ fn deliver<Node: Key + Copy + Owned, Event: Owned, Listener: Copy + Owned, State
   var outcome = Outcome {}
   heard = 0
   for at, visit in planned {
-    invariant notify.calls.size == at
+    invariant notify.calls.size == at and heard == at
     invariant every notify<Node, Event, Listener>(_, earlier, _, _, _) returned _ {
       any made in planned[..at] { made.id == earlier.id }
     }

@@ -18,10 +18,18 @@ pub unique type Pointer<Node: Key + Copy + Owned, Event: Owned, Listener: Copy +
   cancel_event: Event,
   held: Press<Node>? = none,
 
-  // Those who heard the last press and have had no release or cancel, in the order that they heard
-  // it. If it's no longer held, they're owed a cancel.
-  holders: Deque<Visit<Node, Listener>> = Deque(),
+  // Those who heard the last press and have had no release or cancel, with the first of them at the
+  // end, where it's quick to remove. If the press is no longer held, they're owed a cancel.
+  holders: List<Visit<Node, Listener>> = [],
 }
+  // No listener is owed two releases or cancels.
+  claim has_distinct_listeners(@holders)
+  claim if @held is some(press) { press.route.size > 0 }
+  claim every pub method {
+    identical(@cancel_event, old @cancel_event)
+      and identical(@hover.enter, old @hover.enter)
+      and identical(@hover.leave, old @hover.leave)
+  }
 
 type Press<Node: Key + Copy + Owned> { route: List<Node>, is_prevented: Bool }
 
@@ -34,6 +42,11 @@ pub fn Pointer.new(
   take leave: Event,
   take cancel: Event,
 ) -> Pointer<Node, Event, Listener> {
+  claim identical(result.hover.enter, enter) and identical(result.hover.leave, leave)
+  claim result.hover.inside.is_empty() and result.hover.owed.is_empty()
+  claim identical(result.cancel_event, cancel)
+  claim result.held is none and result.holders.is_empty()
+
   Pointer { hover: Tracker.new(enter, leave), cancel_event: cancel }
 }
 
@@ -59,6 +72,57 @@ pub fn Pointer.move_to<Node, Event, Listener, State, E>(
   event: Event,
   handle: Handler<State, Node, Event, Listener, E>,
 ) -> Outcome fails Cycle | E {
+  spec is_refused = (old router).has_circle(old state, target)
+
+  claim if is_refused { fails and identical(self, old self) and notify never called } except [
+    handle,
+  ]
+  claim if succeeds { notify never failed _ } except [handle]
+  claim before notify { notify never failed _ } except [handle]
+  claim if succeeds { @target() == target and identical(@held, old @held) }
+  claim if fails and not is_refused { @held is none }
+
+  // It cancels only the holders of a press that has ended, and does so before it hovers.
+  claim remain_after(@holders, old @holders, send_ending.calls.size) except [handle]
+  claim before send_ending<Node, Event, Listener>(given, visit, _, _, _) {
+    old @held is none
+      and is_next_after(visit, old @holders, send_ending.calls.size)
+      and identical(given, old @cancel_event)
+  } except [handle]
+
+  claim before Tracker<Node, Event, Listener>.move_to<State>(hover, _, _, node, _) {
+    identical(hover, old @hover)
+      and node == target
+      and Tracker.move_to never called
+      and send_ending.calls.size == (old self).cancels_owed()
+  } except [handle]
+
+  // Then the event is sent once, to the holders if a press is held, and to the target if not.
+  claim before Pointer<Node, Event, Listener>.send_drag<State>(then, given, _, _, _) {
+    old @held is not none
+      and Tracker.move_to returned _
+      and identical(then.holders, old @holders)
+      and identical(given, event)
+  } except [handle]
+
+  claim before Router<State, Node, Event, Listener>.dispatch(_, _, node, given, _) {
+    old @held is none and Tracker.move_to returned _ and node == target and identical(given, event)
+  } except [handle]
+
+  claim if succeeds {
+    Pointer.send_drag.calls.size + Router.dispatch.calls.size == 1
+      and (Pointer.send_drag returned result or Router.dispatch returned result)
+  } except [handle]
+
+  claim never uses notify except [
+    send_ending,
+    Tracker.move_to,
+    Pointer.send_drag,
+    Router.dispatch,
+    handle,
+  ]
+
+  router.refuse_circle(state, target)
   held = @approach(target, edit state, edit router, handle)
   if held is none { return router.dispatch(edit state, target, event, handle) }
 
@@ -77,9 +141,56 @@ pub fn Pointer.press<Node, Event, Listener, State, E>(
   event: Event,
   handle: Handler<State, Node, Event, Listener, E>,
 ) -> Outcome fails Cycle | E {
+  spec is_refused = (old router).has_circle(old state, target)
+
+  claim if is_refused { fails and identical(self, old self) and notify never called } except [
+    handle,
+  ]
+  claim if succeeds { notify never failed _ } except [handle]
+  claim before notify { notify never failed _ } except [handle]
+  claim if succeeds { @target() == target and @pressed() == target }
+  claim if succeeds {
+    @held is some(press) and press.is_prevented == result.is_prevented
+  }
+
+  claim if fails and not is_refused { @held is none }
+
+  // Every holder of the last press is cancelled before the hover, and that comes before this press.
+  claim Pointer.send_press called
+    or remain_after(@holders, old @holders, send_ending.calls.size) except [handle]
+  claim before send_ending<Node, Event, Listener>(given, visit, _, _, _) {
+    is_next_after(visit, old @holders, send_ending.calls.size)
+      and identical(given, old @cancel_event)
+  } except [handle]
+
+  claim before Tracker<Node, Event, Listener>.move_to<State>(hover, _, _, node, _) {
+    identical(hover, old @hover)
+      and node == target
+      and Tracker.move_to never called
+      and send_ending.calls.size == old @holders.size
+  } except [handle]
+
+  claim before Pointer<Node, Event, Listener>.send_press<State>(_, node, given, _, _, _) {
+    Tracker.move_to returned _
+      and Pointer.send_press never called
+      and node == target
+      and identical(given, event)
+  } except [handle]
+
+  claim if succeeds { Pointer.send_press returned result } except [handle]
+  claim every Pointer<Node, Event, Listener>.send_press<State>(then, _, _, _, _, _) returned _ {
+    identical(then.holders, @holders) and identical(then.held, @held)
+  } except [handle]
+
+  claim every Pointer<Node, Event, Listener>.send_press<State>(then, _, _, _, _, _) failed {
+    identical(then.holders, @holders)
+  } except [handle]
+
+  claim never uses notify except [send_ending, Tracker.move_to, Pointer.send_press, handle]
+
   router.refuse_circle(state, target)
-  @cancel(edit state, edit router, handle)
-  @hover.move_to(edit state, edit router, target, handle)
+  @held = none
+  _ = @approach(target, edit state, edit router, handle)
   @send_press(target, event, edit state, edit router, handle)
 }
 
@@ -96,6 +207,58 @@ pub fn Pointer.release<Node, Event, Listener, State, E>(
   click: Event,
   handle: Handler<State, Node, Event, Listener, E>,
 ) -> Click<Node>? fails Cycle | E {
+  spec is_refused = (old router).has_circle(old state, target)
+
+  claim if is_refused { fails and identical(self, old self) and notify never called } except [
+    handle,
+  ]
+  claim if succeeds { notify never failed _ } except [handle]
+  claim before notify { notify never failed _ } except [handle]
+  claim if succeeds { @target() == target and @holders.is_empty() }
+  claim if not is_refused { @held is none }
+
+  // Each holder gets a cancel before the hover or a release after it, or else is still owed one.
+  claim remain_after(@holders, old @holders, send_ending.calls.size) except [handle]
+  claim before send_ending<Node, Event, Listener>(given, visit, _, _, _) {
+    is_next_after(visit, old @holders, send_ending.calls.size)
+      and if old @held is none {
+        identical(given, old @cancel_event)
+      } else {
+        identical(given, event) and Tracker.move_to returned _
+      }
+  } except [handle]
+
+  claim before Tracker<Node, Event, Listener>.move_to<State>(hover, _, _, node, _) {
+    identical(hover, old @hover)
+      and node == target
+      and Tracker.move_to never called
+      and send_ending.calls.size == (old self).cancels_owed()
+  } except [handle]
+
+  // A click comes last and once, and only from a press that's held, if neither it nor its release
+  // was prevented.
+  claim before Router<State, Node, Event, Listener>.send_click(_, _, pressed, node, given, _) {
+    (old self).is_click_due()
+      and Router.send_click never called
+      and Tracker.move_to returned _
+      and send_ending.calls.size == old @holders.size
+      and old @held is some(press)
+      and pressed == press.route
+      and node == target
+      and identical(given, click)
+  } except [handle]
+
+  claim if succeeds {
+    if (old self).is_click_due() {
+      Router<State, Node, Event, Listener>.send_click returned result
+    } else {
+      result is none
+    }
+  } except [handle]
+
+  claim never uses notify except [send_ending, Tracker.move_to, Router.send_click, handle]
+
+  router.refuse_circle(state, target)
   press = try @approach(target, edit state, edit router, handle)
   outcome = let_go(edit @holders, event, edit state, edit router, handle)
   if press.is_prevented or outcome.is_prevented { return none }
@@ -110,6 +273,21 @@ pub fn Pointer.cancel<Node, Event, Listener, State, E>(
   edit router: Router<State, Node, Event, Listener>,
   handle: Handler<State, Node, Event, Listener, E>,
 ) fails E {
+  claim @held is none and identical(@hover, old @hover)
+  claim fails == (notify failed _) except [handle]
+  claim before notify { notify never failed _ } except [handle]
+
+  // Each holder is cancelled once, or else is still owed it.
+  claim if succeeds { @holders.is_empty() }
+  claim remain_after(@holders, old @holders, send_ending.calls.size) except [handle]
+  claim before send_ending<Node, Event, Listener>(given, visit, _, _, _) {
+    is_next_after(visit, old @holders, send_ending.calls.size)
+      and identical(given, old @cancel_event)
+  } except [handle]
+
+  claim never uses notify except [send_ending, handle]
+  claim never uses Router.route except [handle]
+
   @held = none
   _ = let_go(edit @holders, @cancel_event, edit state, edit router, handle)
 }
@@ -122,11 +300,34 @@ pub fn Pointer.clear<Node, Event, Listener, State, E>(
   edit router: Router<State, Node, Event, Listener>,
   handle: Handler<State, Node, Event, Listener, E>,
 ) fails E {
+  claim @held is none
+  claim fails == (notify failed _) except [handle]
+  claim before notify { notify never failed _ } except [handle]
+
+  // Each holder is cancelled once, or else is still owed it, and the leaves come after that.
+  claim if succeeds {
+    @holders.is_empty() and @hover.owed.is_empty() and @target() is none
+  }
+
+  claim remain_after(@holders, old @holders, send_ending.calls.size) except [handle]
+  claim before send_ending<Node, Event, Listener>(given, visit, _, _, _) {
+    is_next_after(visit, old @holders, send_ending.calls.size)
+      and identical(given, old @cancel_event)
+  } except [handle]
+
+  claim before Tracker<Node, Event, Listener>.clear<State>(hover, _, _, _) {
+    identical(hover, old @hover) and send_ending.calls.size == old @holders.size
+  } except [handle]
+
+  claim if succeeds { Tracker.clear.calls.size == 1 } except [handle]
+  claim never uses notify except [send_ending, Tracker.clear, handle]
+  claim never uses Router.route except [handle]
+
   @cancel(edit state, edit router, handle)
   @hover.clear(edit state, edit router, handle)
 }
 
-// Takes the steps that come before a move's or a release's own event. It removes the press that's
+// Sends the cancels that are owed, and then hovers over the target. It removes the press that's
 // held and returns it, so that any failure from here on ends that press.
 fn Pointer.approach<Node, Event, Listener, State, E>(
   edit self,
@@ -135,7 +336,28 @@ fn Pointer.approach<Node, Event, Listener, State, E>(
   edit router: Router<State, Node, Event, Listener>,
   handle: Handler<State, Node, Event, Listener, E>,
 ) -> Press<Node>? fails Cycle | E {
-  router.refuse_circle(state, target)
+  claim @held is none and identical(@cancel_event, old @cancel_event)
+  claim identical(@hover.enter, old @hover.enter) and identical(@hover.leave, old @hover.leave)
+  claim if succeeds { identical(result, old @held) and @target() == target }
+  claim if succeeds { notify never failed _ and Tracker.move_to returned _ } except [handle]
+  claim before notify { notify never failed _ } except [handle]
+
+  claim remain_after(@holders, old @holders, send_ending.calls.size) except [handle]
+  claim if old @held is not none { identical(@holders, old @holders) }
+  claim if succeeds { send_ending.calls.size == (old self).cancels_owed() } except [handle]
+  claim before send_ending<Node, Event, Listener>(given, visit, _, _, _) {
+    old @held is none
+      and is_next_after(visit, old @holders, send_ending.calls.size)
+      and identical(given, old @cancel_event)
+  } except [handle]
+
+  claim before Tracker<Node, Event, Listener>.move_to<State>(hover, _, _, node, _) {
+    identical(hover, old @hover)
+      and node == target
+      and Tracker.move_to never called
+      and send_ending.calls.size == (old self).cancels_owed()
+  } except [handle]
+
   held = @held.take()
   if held is none { @cancel(edit state, edit router, handle) }
   @hover.move_to(edit state, edit router, target, handle)
@@ -143,7 +365,11 @@ fn Pointer.approach<Node, Event, Listener, State, E>(
 }
 
 // The route isn't kept for the steps that follow, since each must see what handlers have changed.
-fn Router.refuse_circle(self, state: State, target: Node) fails Cycle { _ = @route(state, target) }
+fn Router.refuse_circle(self, state: State, target: Node) fails Cycle {
+  claim fails == @has_circle(state, target)
+
+  _ = @route(state, target)
+}
 
 // Dispatches a press, and makes holders of those who hear it, even if one of them fails.
 fn Pointer.send_press<Node, Event, Listener, State, E>(
@@ -154,6 +380,35 @@ fn Pointer.send_press<Node, Event, Listener, State, E>(
   edit router: Router<State, Node, Event, Listener>,
   handle: Handler<State, Node, Event, Listener, E>,
 ) -> Outcome fails Cycle | E {
+  proved require @held is none and @holders.is_empty()
+
+  spec route = (old router).route(old state, target) catch _ { [] }
+  spec visits = way_down(old router.listeners, old state, route, route.size)
+    + way_up(old router.listeners, old state, route, 0)
+
+  claim fails == (route.is_empty() or notify failed _) except [handle]
+  claim if succeeds {
+    @held is some(press) and press.route == route and press.is_prevented == result.is_prevented
+  } else {
+    @held is none
+  }
+
+  // It's delivered as a dispatch would be.
+  claim before deliver<Node, Event, Listener>(given, planned, _, _, _, _) {
+    identical(given, event) and identical(planned, visits) and deliver never called
+  } except [handle]
+
+  claim if succeeds { deliver returned result } except [handle]
+
+  // The holders are exactly those who heard it, in the same order.
+  claim before notify<Node, Event, Listener>(_, visit, _, _, _) {
+    notify.calls.size < visits.size and identical(visit, visits[notify.calls.size])
+  } except [handle]
+
+  claim @holders.size == notify.calls.size except [handle]
+  claim @holders.size <= visits.size
+    and every i in 0..@holders.size { is_next_after(visits[i], @holders, i) }
+
   nodes = router.route(state, target)
   var planned = plan_visits(router.listeners, state, nodes), heard: Size = 0
   outcome = deliver(event, planned, edit heard, edit state, edit router, handle) catch failure {
@@ -167,8 +422,11 @@ fn Pointer.send_press<Node, Event, Listener, State, E>(
 }
 
 fn Pointer.hold(edit self, take planned: List<Visit<Node, Listener>>, heard: Size) {
+  proved require has_distinct_listeners(planned)
+
   planned.truncate(heard)
-  @holders = Deque.of(planned)
+  planned.reverse()
+  @holders = planned
 }
 
 // Sends a move to each holder.
@@ -179,8 +437,19 @@ fn Pointer.send_drag<Node, Event, Listener, State, E>(
   edit router: Router<State, Node, Event, Listener>,
   handle: Handler<State, Node, Event, Listener, E>,
 ) -> Outcome fails E {
+  claim fails == (notify failed _) except [handle]
+  claim before notify { notify never failed _ } except [handle]
+  claim before notify<Node, Event, Listener>(given, visit, _, _, _) {
+    is_next_after(visit, @holders, notify.calls.size) and identical(given, event)
+  } except [handle]
+
+  claim if succeeds { notify.calls.size == @holders.size and not result.is_stopped } except [handle]
+  claim if succeeds {
+    result.is_prevented == any notify returned response { response is :prevent | :stop_and_prevent }
+  } except [handle]
+
   var outcome = Outcome {}
-  for visit in @holders {
+  for visit in reverse @holders {
     response = notify(event, visit, edit state, edit router, handle)
     if response.prevents { outcome.is_prevented = true }
   }
@@ -190,21 +459,50 @@ fn Pointer.send_drag<Node, Event, Listener, State, E>(
 
 // Sends each holder its release or cancel.
 fn let_go<Node: Key + Copy + Owned, Event: Owned, Listener: Copy + Owned, State, E>(
-  edit holders: Deque<Visit<Node, Listener>>,
+  edit holders: List<Visit<Node, Listener>>,
   event: Event,
   edit state: State,
   edit router: Router<State, Node, Event, Listener>,
   handle: Handler<State, Node, Event, Listener, E>,
 ) -> Outcome fails E {
+  claim fails == (notify failed _) except [handle]
+  claim before notify { notify never failed _ } except [handle]
+  claim if succeeds {
+    result.is_prevented == any send_ending returned response { response.prevents }
+  } except [handle]
+
+  claim if succeeds { holders.is_empty() }
+  claim remain_after(holders, old holders, send_ending.calls.size) except [handle]
+  claim before send_ending<Node, Event, Listener>(given, visit, _, _, _) {
+    is_next_after(visit, old holders, send_ending.calls.size) and identical(given, event)
+  } except [handle]
+
   var outcome = Outcome {}
 
   // A holder is removed first, so that it isn't cancelled as well if the handler fails.
-  while holders.pop_front() is some(visit) {
-    response = notify(event, visit, edit state, edit router, handle)
+  while holders.pop() is some(visit) {
+    response = send_ending(event, visit, edit state, edit router, handle)
     if response.prevents { outcome.is_prevented = true }
   }
 
   outcome
+}
+
+// A claim tells a release or a cancel from the other events by its going through here.
+fn send_ending<Node: Key + Copy + Owned, Event: Owned, Listener: Copy + Owned, State, E>(
+  event: Event,
+  visit: Visit<Node, Listener>,
+  edit state: State,
+  edit router: Router<State, Node, Event, Listener>,
+  handle: Handler<State, Node, Event, Listener, E>,
+) -> Response fails E {
+  claim notify.calls.size == 1 and fails == (notify failed _) except [handle]
+  claim if succeeds { notify returned result } except [handle]
+  claim before notify<Node, Event, Listener>(sent, given, _, _, _) {
+    identical(sent, event) and identical(given, visit)
+  } except [handle]
+
+  notify(event, visit, edit state, edit router, handle)
 }
 
 // Dispatches a click to the last node that a press's route shares with the target's, if any.
@@ -216,6 +514,62 @@ fn Router.send_click<State, Node, Event, Listener, E>(
   click: Event,
   handle: Handler<State, Node, Event, Listener, E>,
 ) -> Click<Node>? fails Cycle | E {
+  spec route = (old self).route(old state, target) catch _ { [] }
+  spec shared = shared_size(pressed, route)
+
+  claim fails == (route.is_empty() or Router.dispatch failed _) except [handle]
+  claim Router.dispatch.calls.size == min(shared, 1) except [handle]
+  claim before Router<State, Node, Event, Listener>.dispatch(_, _, node, given, _) {
+    shared > 0 and node == route[shared - 1] and identical(given, click)
+  } except [handle]
+
+  claim if succeeds {
+    if result is some(made) {
+      shared > 0
+        and made.node == route[shared - 1]
+        and any Router.dispatch returned outcome { outcome == made.outcome }
+    } else {
+      shared == 0
+    }
+  } except [handle]
+
+  claim never uses notify except [Router.dispatch, handle]
+
   node = try pressed[..shared_size(pressed, @route(state, target))].last()
   Click { node, outcome: @dispatch(edit state, node, click, handle) }
+}
+
+spec fn Router.has_circle(self, state: State, target: Node) -> Bool {
+  opaque
+
+  (@route(state, target) catch _ { [] }).is_empty()
+}
+
+// Whether `rest` is what's left of these holders, once `sent` of them have had their turns.
+spec fn remain_after<Node: Key + Copy + Owned, Listener: Copy + Owned>(
+  rest: [Visit<Node, Listener>],
+  holders: [Visit<Node, Listener>],
+  sent: Int,
+) -> Bool {
+  0 <= sent <= holders.size and identical(rest, holders[..holders.size - sent])
+}
+
+// Whether it's this visit's turn, once `sent` of these holders have had theirs.
+spec fn is_next_after<Node: Key + Copy + Owned, Listener: Copy + Owned>(
+  visit: Visit<Node, Listener>,
+  holders: [Visit<Node, Listener>],
+  sent: Int,
+) -> Bool {
+  0 <= sent < holders.size and identical(visit, holders[holders.size - 1 - sent])
+}
+
+spec fn Pointer.cancels_owed(self) -> Int {
+  if @held is none { @holders.size } else { 0 }
+}
+
+// Whether a press is held, and neither it nor any release that has been sent was prevented.
+spec fn Pointer.is_click_due(self) -> Bool {
+  @held is some(press)
+    and not press.is_prevented
+    and every send_ending returned response { response is :proceed | :stop }
 }

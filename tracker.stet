@@ -80,6 +80,8 @@ pub fn Tracker.move_to<Node, Event, Listener, State, E>(
     ]
 
   // Nobody hears anything more once the handler has failed.
+  claim if succeeds { notify never failed _ } except [handle]
+  claim before notify { notify never failed _ } except [handle]
   claim before Tracker.send_leave { Tracker.send_leave never failed _ } except [handle]
   claim before Tracker.send_enter {
     Tracker.send_leave never failed _ and Tracker.send_enter never failed _
@@ -176,6 +178,8 @@ pub fn Tracker.clear<Node, Event, Listener, State, E>(
 ) fails E {
   claim if succeeds { @owed.is_empty() and @target() is none }
   claim every node: Node { not @is_inside(node) }
+  claim fails == (notify failed _) except [handle]
+  claim before notify { notify never failed _ } except [handle]
   claim fails == (Tracker.send_leave failed _) except [handle]
   claim before Tracker.send_leave { Tracker.send_leave never failed _ } except [handle]
 
@@ -217,6 +221,8 @@ fn Tracker.leave_below<Node, Event, Listener, State, E>(
     every arrival in @owed { arrival.depth < kept }
   }
 
+  claim fails == (notify failed _) except [handle]
+  claim before notify { notify never failed _ } except [handle]
   claim fails == (Tracker.send_leave failed _) except [handle]
   claim before Tracker.send_leave { Tracker.send_leave never failed _ } except [handle]
   claim Tracker.send_leave.calls.size == old @owed.size - @owed.size except [handle]
