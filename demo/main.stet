@@ -1,11 +1,12 @@
 // A turn of a strategy game. Orders go to ships by way of their fleets, which may intercept them,
-// and the admiral's selection moves between ships as they sink.
-import eventtree { Response, Router, Tracker, Visit }
+// and the admiral's selection moves between ships as they sink. He then drags a ship on his chart.
+import eventtree { Pointer, Response, Router, Tracker, Visit }
 
 // Each unit's name, with the name of the unit that commands it.
 data Navy { commanders: Map<Text, Text> }
 
-type Event = sail(Text) | scuttle | sunk(Text) | select | deselect
+type Gesture = enter | leave | press | move | release | cancel | click
+type Event = sail(Text) | scuttle | sunk(Text) | select | deselect | hand(Gesture)
 type Listener = blockade(Text) | keep_secret | write_log | signal
 type NavyRouter = Router<Navy, Text, Event, Listener>
 
@@ -29,6 +30,9 @@ fn handle(
     (:write_log, :sunk(ship)) => Console.print("Log: {visit.target} has lost {ship}")
     (:signal, :select) => Console.print("{visit.subject} is selected")
     (:signal, :deselect) => Console.print("{visit.subject} is no longer selected")
+    (:signal, :hand(:press)) => Console.print("{visit.subject} is picked up")
+    (:signal, :hand(:move)) => Console.print("{visit.subject} feels the hand move")
+    (:signal, :hand(:release | :cancel)) => Console.print("{visit.subject} is put down")
     else => {}
   }
 
@@ -43,8 +47,18 @@ fn carry_out(edit navy: Navy, edit router: NavyRouter, unit: Text, event: Event)
       if navy.commanders.swap_remove(unit) is some(fleet) { router.post(fleet, :sunk(unit)) }
       router.forget(unit)
     }
-    :sunk(_) | :select | :deselect => {}
+    :sunk(_) | :select | :deselect | :hand(_) => {}
   }
+}
+
+// Gull hears the whole drag, although the hand has left it for the other fleet.
+fn drag_gull(edit navy: Navy, edit router: NavyRouter) {
+  var hand = Pointer<Text, Event, Listener>.new(:hand(:enter), :hand(:leave), :hand(:cancel))
+  _ = hand.press(edit navy, edit router, "HMS Gull", :hand(:press), handle)
+  _ = hand.move_to(edit navy, edit router, "Red Fleet", :hand(:move), handle)
+  made = hand.release(edit navy, edit router, "Red Fleet", :hand(:release), :hand(:click), handle)
+  if made is some(click) { Console.print("{click.node} is clicked") }
+  hand.clear(edit navy, edit router, handle)
 }
 
 fn main() {
@@ -77,4 +91,6 @@ fn main() {
   // Hawk is no longer in the tree, but it still gets its leave.
   selection.move_to(edit navy, edit router, "HMS Gull", handle)
   selection.clear(edit navy, edit router, handle)
+
+  drag_gull(edit navy, edit router)
 }

@@ -1,6 +1,6 @@
 import system { FakeLog, FakeStdout }
 
-test "one order is held, one is kept secret, and a sunk ship is deselected" {
+test "one order is held, one is kept secret, a sunk ship is deselected and another is dragged" {
   var stdout = FakeStdout.new()
   code = with Console = edit stdout, Log = FakeLog.new() { main() }
   expect code == 0
@@ -13,5 +13,9 @@ test "one order is held, one is kept secret, and a sunk ship is deselected" {
     "HMS Hawk is no longer selected",
     "HMS Gull is selected",
     "HMS Gull is no longer selected",
+    "HMS Gull is picked up",
+    "HMS Gull feels the hand move",
+    "HMS Gull is put down",
+    "Admiralty is clicked",
   ]
 }
