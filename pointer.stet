@@ -82,6 +82,11 @@ pub fn Pointer.move_to<Node, Event, Listener, State, E>(
   claim if succeeds { @target() == target and identical(@held, old @held) }
   claim if fails and not is_refused { @held is none }
 
+  // It fails only if it's refused or one of its steps fails.
+  claim if fails and not is_refused {
+    notify failed _ or Tracker.move_to failed _ or Router.dispatch failed _
+  } except [handle]
+
   // It cancels only the holders of a press that has ended, and does so before it hovers.
   claim remain_after(@holders, old @holders, send_ending.calls.size) except [handle]
   claim before send_ending<Node, Event, Listener>(given, visit, _, _, _) {
@@ -155,6 +160,11 @@ pub fn Pointer.press<Node, Event, Listener, State, E>(
 
   claim if fails and not is_refused { @held is none }
 
+  // It fails only if it's refused or one of its steps fails.
+  claim if fails and not is_refused {
+    notify failed _ or Tracker.move_to failed _ or Pointer.send_press failed _
+  } except [handle]
+
   // Every holder of the last press is cancelled before the hover, and that comes before this press.
   claim Pointer.send_press called
     or remain_after(@holders, old @holders, send_ending.calls.size) except [handle]
@@ -216,6 +226,11 @@ pub fn Pointer.release<Node, Event, Listener, State, E>(
   claim before notify { notify never failed _ } except [handle]
   claim if succeeds { @target() == target and @holders.is_empty() }
   claim if not is_refused { @held is none }
+
+  // It fails only if it's refused or one of its steps fails.
+  claim if fails and not is_refused {
+    notify failed _ or Tracker.move_to failed _ or Router.send_click failed _
+  } except [handle]
 
   // Each holder gets a cancel before the hover or a release after it, or else is still owed one.
   claim remain_after(@holders, old @holders, send_ending.calls.size) except [handle]
@@ -340,6 +355,7 @@ fn Pointer.approach<Node, Event, Listener, State, E>(
   claim identical(@hover.enter, old @hover.enter) and identical(@hover.leave, old @hover.leave)
   claim if succeeds { identical(result, old @held) and @target() == target }
   claim if succeeds { notify never failed _ and Tracker.move_to returned _ } except [handle]
+  claim if fails { notify failed _ or Tracker.move_to failed _ } except [handle]
   claim before notify { notify never failed _ } except [handle]
 
   claim remain_after(@holders, old @holders, send_ending.calls.size) except [handle]
