@@ -1,5 +1,5 @@
 # eventtree
-A Stet package that routes events down and back up any tree, with delegation, stoppable propagation, preventable defaults, and enters and leaves that stay balanced when handlers remove nodes.
+A Stet package that routes events down and back up any tree, with delegation, stoppable propagation, preventable defaults, and enters and leaves that stay balanced when handlers remove nodes. A pointer adds presses, drags and clicks.
 
 The tree stays in your own state. You bring node ids, an event type and a function that finds a parent. Listeners are plain values, and the handler that you pass to each call says what they do.
 
@@ -37,13 +37,13 @@ fn main() {
   router.listen("row 1", :highlight)
   router.delegate("list", is_row, :delete_row)
 
-  var pointer = Tracker<Text, Event, Listener>.new(:enter, :leave)
-  pointer.move_to(edit screen, edit router, "label", handle)  // over row 1
+  var hover = Tracker<Text, Event, Listener>.new(:enter, :leave)
+  hover.move_to(edit screen, edit router, "label", handle)  // over row 1
 
   outcome = router.dispatch(edit screen, "label", :click, handle)
   if not outcome.is_prevented { Console.print("the click's default goes here") }
 
-  pointer.clear(edit screen, edit router, handle)  // off row 1, although it's gone
+  hover.clear(edit screen, edit router, handle)  // off row 1, although it's gone
 }
 ```
 
@@ -58,10 +58,11 @@ demo/main.stet is a longer program, in which fleets intercept orders to their sh
 | `unlisten(id)`, `forget(node)` | Removes one listener, or all of a node's. Forget each node that you remove for good. |
 | `dispatch(edit state, target, event, handle)` | Routes an event, and returns whether it `is_stopped` and whether it `is_prevented`. |
 | `post(target, event)`, `next_posted()` | Queues a follow-up event, and takes the oldest one. |
-| `Tracker.new(enter, leave)` | Makes a tracker for one pointer or focus, which sends these two events of yours. |
+| `Tracker.new(enter, leave)` | Makes a tracker for one hover or focus, which sends these two events of yours. |
 | `move_to(edit state, edit router, target, handle)` | Sends leaves from the inside out, and then enters from the outside in. |
 | `clear(edit state, edit router, handle)` | Sends every leave that's still owed. |
-| `target()`, `is_inside(node)` | Say where a tracker is. |
+| `target()`, `is_inside(node)` | Say where a tracker or a pointer is. |
+| `Pointer.new(enter, leave, cancel)` | Makes a pointer with one button. Its calls are under "Presses, drags and clicks" below. |
 
 - **A handler** edits your state in place, and returns only `:proceed`, `:stop`, `:prevent` or `:stop_and_prevent`. After a stop, that node's other listeners for the same phase still hear the event. A handler may use ports, and if it fails, the call passes its failure on, and its edits stay.
 - **A listener's id** is good only for the router that gave it out. `unlisten` doesn't check, so another router's id may remove an unrelated listener.
@@ -73,6 +74,79 @@ demo/main.stet is a longer program, in which fleets intercept orders to their sh
 - **Keep a tracker beside your state, not in it,** since a move needs both at once. To move it from a click's handler, make that handler a closure that calls `focus.move_to`, as tests/tracker.tests does. To move it from its own enter or leave, see "Passing the focus on" below.
 - **A circle of parents** fails with `Cycle`, before any handler is called, however long it is.
 - **Cost.** A dispatch or a move looks only at the route's nodes and their listeners, and tests each delegated listener at most once for each node below it. A route of a million nodes with a plain listener on each takes under a second, but a delegated listener on each costs the square of the depth. Adding or removing a listener stays quick on a node that has a million. A visit owns its listener's value, which is copied for each event that it hears, so wrap a large one in `Frozen`. Tests, events and your state aren't copied.
+
+## Presses, drags and clicks
+A `Pointer` hovers as a tracker does, and has a button. The listeners that hear a press are its *holders*, and they alone hear the drag and its end. Here a slider's thumb is dragged past its edge and let go over a delete button, which is then clicked:
+
+```stet
+import local/eventtree { Pointer, Response, Router, Visit }
+
+data Screen {}
+type Event = enter | leave | cancel | press(Int) | move(Int) | release(Int) | click
+type Events = Router<Screen, Text, Event, ()>
+
+fn parent_of(_screen: Screen, node: Text) -> Text? { if node != "window" { "window" } else { none } }
+
+fn handle(edit _screen: Screen, edit _router: Events, event: Event, visit: Visit<Text, ()>) -> Response {
+  match event {
+    :press(x) => Console.print("{visit.node} is pressed at {x}")
+    :move(x) => Console.print("{visit.node} hears a move to {x}")
+    :release(_) | :cancel => Console.print("{visit.node} is let go")
+    :click => Console.print("{visit.node} is clicked")
+    :enter | :leave => {}
+  }
+
+  :proceed
+}
+
+fn main() {
+  var screen = Screen {}, router = Events.new(parent_of)
+  var mouse = Pointer<Text, Event, ()>.new(:enter, :leave, :cancel)
+  for node in ["thumb", "delete"] { router.listen(node, ()) }
+
+  // A drag. Its click goes to the window, where nobody is listening.
+  _ = mouse.press(edit screen, edit router, "thumb", :press(10), handle)
+  _ = mouse.move_to(edit screen, edit router, "delete", :move(90), handle)
+  _ = mouse.release(edit screen, edit router, "delete", :release(90), :click, handle)
+
+  // A click.
+  _ = mouse.press(edit screen, edit router, "delete", :press(90), handle)
+  made = mouse.release(edit screen, edit router, "delete", :release(91), :click, handle)
+  if made is some(click) and not click.outcome.is_prevented {
+    Console.print("the default for {click.node} goes here")
+  }
+
+  mouse.clear(edit screen, edit router, handle)
+}
+```
+
+It prints:
+
+```text
+thumb is pressed at 10
+thumb hears a move to 90
+thumb is let go
+delete is pressed at 90
+delete is let go
+delete is clicked
+the default for delete goes here
+```
+
+| A pointer's call | What it does |
+|-|-|
+| `press(edit state, edit router, target, event, handle)` | Cancels any earlier press, hovers, dispatches the event and returns its outcome. The press is held even if it's stopped, prevented or unheard. |
+| `move_to(edit state, edit router, target, event, handle)` | Hovers, sends the event to the holders and returns its outcome. With no press held, it's dispatched as usual. |
+| `release(edit state, edit router, target, event, click, handle)` | Hovers, sends the event to the holders, ends the press and dispatches `click`. Returns the clicked `node` and the click's `outcome`, or none. With no press held, it only hovers. |
+| `cancel(edit state, edit router, handle)` | Sends the holders your cancel event, and ends the press without a click. It leaves the hover alone. |
+| `clear(edit state, edit router, handle)` | Cancels, and then sends every leave that's still owed. |
+| `pressed()` | Returns the target of the press that's held, or none. |
+
+- **Holders** hear moves, releases and cancels in the order that they heard the press, and with the same visits, whatever has become of the tree and the listeners. Those events can't be stopped.
+- **A click** goes to the deepest node that's shared, from the root down, by the press's route as it was and the release target's as it is now. There's none if the roots differ, or if the press or the release was prevented.
+- **A call's steps** are the cancels that are owed, the hover, its own event and the click. Each is fixed when it begins, and sees what handlers changed in the earlier ones.
+- **A failure** of the handler counts as heard, fails the call and ends any press without a click. Holders that have had no release or cancel get a cancel at the start of the next call. A target whose parents form a circle is refused with `Cycle`, and changes nothing. A circle that a handler makes fails the step that meets it, as a handler's failure does.
+- **A pointer can't be copied,** and sends nothing if it's dropped or overwritten, so clear it first. Keep it beside your state, like a tracker. Several can share a router, each with its own press.
+- **Cost.** A call looks only at the routes involved and their listeners. It walks the target's route once to refuse a circle, and again for each step that needs the tree.
 
 ## Passing the focus on
 A handler can't move the tracker that's calling it. Have it note the new target in your state, and move there when the call returns. Here a label passes the focus on to its field:
