@@ -184,30 +184,36 @@ It prints focus menu, blur menu, focus label, blur label, focus field and blur f
 ## What's proved
 These are proved of the calls that you make, whatever your handler does to the tree or the listeners, and even if it fails.
 
-- **The route** is the target's chain of parents as it was when the call began, from the root down. A target that has such a chain is never refused. A call that's refused calls no handler, and leaves a tracker as it was.
+- **The route** is the target's chain of parents as it was when the call, or a pointer's step, began, from the root down. A target that has such a chain is never refused. A call that's refused calls no handler, and leaves a tracker or a pointer as it was.
 - **A circle of parents** is refused, however long it is and however far from the target. The walk up the tree stops before it has more than twice as many nodes as the circle and the way to it.
 - **A dispatch** gives your event to the route's capture listeners from the root down, and then to its bubble listeners back up, each node's in the order they were added. Nobody else hears it, and nobody hears it twice. They all hear it unless the handler stops or fails.
 - **A delegated listener** has a turn in a dispatch exactly when a node below it on the route passes its test, and its subject is the one nearest to the target. It only hears enters for nodes below it that pass its test.
 - **A stop** lets that node finish its phase, and lets the event reach no other node or phase. An event counts as stopped exactly when some response was `:stop` or `:stop_and_prevent`, and as prevented exactly when one was `:prevent` or `:stop_and_prevent`.
-- **A move** sends the leaves that are owed below the nodes that the old and new routes share, newest first, and then the enters of the new route's other nodes, from the outside in. It sends nothing else, and the tracker ends up inside exactly the target's route. If the handler fails, the move may send only the first of those, and the tracker is inside just the shared nodes.
-- **Enters and leaves** alternate for each listener and node, starting with an enter, and each carries the event that you gave the tracker for it. A clear sends every leave that's owed, unless the handler fails, and then the rest stay owed.
-- **A handler's failure** fails the dispatch, move or clear, which calls the handler no more.
-- **Adding or removing a listener** does just that, and leaves the others as they were. A new listener's id is one that the router hasn't given out before. A dispatch, a move or a clear never calls for a listener to be added or removed, except through your handler.
-- **Follow-ups** come out of `next_posted` once each, in the order they were posted. No other call adds to the queue or takes from it, except through your handler.
+- **A tracker's move** sends the leaves that are owed below the nodes that the old and new routes share, newest first, and then the enters of the new route's other nodes, from the outside in. It sends nothing else, and the tracker ends up inside exactly the target's route. If the handler fails, the move may send only the first of those, and the tracker is inside just the shared nodes.
+- **A tracker's enters and leaves** alternate for each listener and node, starting with an enter, and each carries the event that you gave the tracker for it. A clear sends every leave that's owed, unless the handler fails, and then the rest stay owed.
+- **A press** is delivered as a dispatch is, and its holders are exactly the listeners that heard it, even if one of them failed. While it's held, a move's event goes to just those, in the same order and with the same visits, and never counts as stopped.
+- **Each holder hears one release or cancel,** in that order and with that visit, or else is still owed a cancel. Nobody else hears one, and none is owed by the time that the next press is dispatched, or a cancel or a clear succeeds.
+- **A click** is dispatched at most once for a press, by the release that ends it, and never if the press was cancelled, or it or its release was prevented. Otherwise a release that succeeds clicks the deepest node that the two routes share, if there is one, and returns that node and the outcome.
+- **A pointer's steps** come in order: the cancels, one move of its tracker to the target, its own event and the click. A call that isn't refused fails only if a step does, and then no press is held. A cancel leaves the hover alone, and neither it nor a clear asks for a route.
+- **A handler's failure** fails the dispatch, or the tracker's or pointer's call, which calls the handler no more.
+- **Adding or removing a listener** does just that, and leaves the others as they were. A new listener's id is one that the router hasn't given out before. A dispatch, or a tracker's move or clear, never calls for a listener to be added or removed, except through your handler.
+- **Follow-ups** come out of `next_posted` once each, in the order they were posted. No other call of a router or a tracker adds to the queue or takes from it, except through your handler.
 
 ### Where the proofs stop
 - They're checked with Int for your types, and with the types of the demo and of the scripts in test/. They take your parent function and tests as given, and suppose that those return. They rely on the claims of std and of `sorted`.
 - They see the handler through `notify`, a one-line function in delivery.stet. That it passes the call on, and that nothing goes round it, is only tested.
 - Follow-ups are proved against a record that `post` and `next_posted` keep in the router. A dispatch or a move that put back an earlier copy of the router or its listeners, or rewrote that record, would get past them.
 - A parent function that gives new nodes forever has no circle and no root, and is followed until memory runs out.
-- They're about one tracker that's used with one router. It's the compiler that refuses a copy of one, and it lets a .tests file make one by writing `copy`.
+- They're about one tracker or pointer that's used with one router. It's the compiler that refuses a copy of one, and it lets a .tests file make one by writing `copy`.
 
 ### What's only tested
 - tests/model.tests compares random runs with a plain model. Its handlers change the tree and the listeners, post, dispatch and fail. It checks what the handler really hears, that circles are refused, and the whole queue after each step. It also checks that a dispatch or a move keeps what the handler changed and changes nothing else of your state or listeners.
+- Those runs have two pointers and a tracker on one router. That a pointer's enters and leaves stay balanced from one call to the next, that each of its steps sees what the earlier ones changed, and that it leaves the listeners and the queue alone, is only tested, there and in tests/pointer.tests.
 - route.tests and tests/circles.tests try circles of up to 100,000 nodes, as far again from the target.
-- tests/cost.tests counts the calls of the parent function (once for each node of the route, and never in a clear) and of delegation tests, in small and large trees.
-- test/scale.stet runs trees of a million nodes or listeners, and fails if they take more than a minute of processor time. It takes about three seconds, so it catches work that grows with the tree, but not a small slowdown.
+- tests/cost.tests counts the calls of the parent function (once for each node of a route that's walked, and never in a cancel or a clear) and of delegation tests, in small and large trees.
+- test/scale.stet runs trees of a million nodes or listeners, and fails if they take more than a minute of processor time. It takes about nine seconds, so it catches work that grows with the tree, but not a small slowdown.
 - test/large_values.stet does the same for large tests, listeners, events and state, and test/churn.stet for removing listeners in different orders.
-- test/tracker_copies.sh and test/focus_in_state.sh check that programs which copy a tracker are refused, and that a router can be copied.
+- test/tracker_copies.sh and test/focus_in_state.sh check that programs which copy a tracker or a pointer are refused, and that a router can be copied.
+- test/readme_drag.sh runs the drag and the click above, and compares what they print.
 
 Two things are checked at run time: the count of listeners that have ever been added can't overflow an Int, and no node can have 2^48 of them.
