@@ -1,12 +1,15 @@
 # Notes
 
 ## Open questions
-None.
+- Should a node that falls silent still hear the leave, release or cancel that it's already owed?
+  "Mute a node" says that it hears nothing, but doesn't name rules 5, 6, 9 and 11, which need those
+  sent. The rules are kept, so it hears just those, at the usual time. Otherwise a button that mutes
+  itself when it's pressed would stay highlighted and held down.
 
 ## Rules that must always hold
 1. A dispatched event goes from the root down to its target and back up, and each listener on the way
    hears it once, in order, unless it's stopped. Nobody else hears it.
-2. Whatever a handler does to the tree or the listeners, it changes only later events.
+2. Whatever a handler does to the tree, the listeners or what's muted, it changes only later events.
 3. Stopping an event never prevents its default, and preventing the default never stops it.
 4. An ancestor that listens on behalf of descendants only hears about ones that pass its test. For a
    leave, or a holder's move, release or cancel, that's the answer at the enter or the press.
@@ -20,6 +23,9 @@ None.
 11. Each listener that hears a press hears exactly one release or cancel for it, before that pointer's
     next press or by the time it's cleared. Nobody else hears one.
 12. A press makes at most one click, and none if it was cancelled or prevented.
+13. An event that I dispatch while a node is silent reaches none of that node's listeners, and nobody
+    on its behalf. A node is silent while it or any of its ancestors is muted.
+14. Muting and unmuting never add, lose or reorder a listener, or change its id.
 
 ## Other rules
 - A node's delegated and plain listeners take their turns together, in the order they were added.
@@ -37,8 +43,10 @@ None.
   node that both routes share, and its next move or clear first sends the leaves owed below that.
   After a failed clear it has no target, but still owes the leaves that it didn't send.
 - A press's route is the one that it was dispatched along, after its call's cancels and hover.
-- Of a pointer's steps, only the hover, a dispatch and a click look at the tree. So a circle that a
+- Of a pointer's steps, only the hover, a dispatch and a click refuse a circle. So one that a
   handler makes doesn't fail a move or a release to the holders, or a click that was prevented.
+- A holder whose parents have come to form a circle is silent if they lead to a muted node.
+- A silent node isn't put to a delegated listener's test.
 - A pointer's call that's refused for a circle doesn't send the cancels that are owed. They stay owed.
 - If a pointer's clear fails on a cancel, it has sent no leave, and the pointer is where it was.
 - A response to a cancel is ignored.
