@@ -5,7 +5,7 @@
 
 pub module
 
-part delivery, pointer, tracker
+part delivery, muting, pointer, tracker
 
 import ./listeners { Entry, Listeners }
 import ./route { is_distinct, is_route, route_to, shared_size }
@@ -34,6 +34,7 @@ pub data Outcome { is_stopped: Bool = false, is_prevented: Bool = false }
 pub type Router<State, Node: Key + Copy + Owned, Event: Owned, Listener: Copy + Owned> {
   parent_of: fn(State, Node) -> Node?,
   listeners: Listeners<State, Node, Listener>,
+  muted: Set<Node> = Set(),
   posted: Deque<(Node, Event)> = Deque(),
 
   // What `post` has been given and `next_posted` hasn't yet returned. Only those two write it.
@@ -49,8 +50,8 @@ pub type Router<State, Node: Key + Copy + Owned, Event: Owned, Listener: Copy + 
   }
   claim every pub method except [dispatch] { @listeners.remembers_ids_of(old @listeners) }
 
-// Does what a listener stands for. It may change the state, add or remove listeners, and post
-// follow-up events.
+// Does what a listener stands for. It may change the state, add or remove listeners, mute or
+// unmute nodes, and post follow-up events.
 pub type Handler<State, Node: Key + Copy + Owned, Event: Owned, Listener: Copy + Owned, E> = fn(
   edit State,
   edit Router<State, Node, Event, Listener>,
@@ -107,17 +108,19 @@ pub fn Router.unlisten(edit self, id: ListenerId<Node>) -> ignorable Bool {
   @listeners.remove(id)
 }
 
-// Removes all of a node's listeners, but not its descendants'. Call it for each node that you
-// remove from the tree for good.
+// Removes all of a node's listeners, but not its descendants', and unmutes it. Call it for each
+// node that you remove from the tree for good.
 pub fn Router.forget(edit self, node: Node) {
   claim @listeners.on(node).is_empty() and @has_same_listeners_but(old self, node)
 
   @listeners.remove_all(node)
+  @unmute(node)
 }
 
 // Sends an event from the root down to the target and back up, and calls `handle` for each listener
-// on the way. The route, its listeners and their subjects are fixed before the first call. If a
-// call fails, the event goes no further, and what the handler has changed stays changed.
+// on the way whose node isn't silent. The route, its listeners and their subjects are fixed before
+// the first call. If a call fails, the event goes no further, and what the handler has changed
+// stays changed.
 pub fn Router.dispatch<State, Node, Event, Listener, E>(
   edit self,
   edit state: State,
@@ -128,8 +131,9 @@ pub fn Router.dispatch<State, Node, Event, Listener, E>(
   // These come from the tree and the listeners as they were, whatever the handler does to them. The
   // route is empty if the parents form a circle.
   spec route = (old self).route(old state, target) catch _ { [] }
-  spec visits = way_down(old @listeners, old state, route, route.size)
-    + way_up(old @listeners, old state, route, 0)
+  spec audible = (old self).audible(route)
+  spec visits = way_down(old @listeners, old state, audible, target, audible.size)
+    + way_up(old @listeners, old state, audible, target, 0)
 
   claim fails == (route.is_empty() or notify failed _) except [handle]
 
@@ -185,7 +189,8 @@ pub fn Router.dispatch<State, Node, Event, Listener, E>(
   claim never uses Listeners.remove except [handle]
   claim never uses Listeners.remove_all except [handle]
 
-  planned = plan_visits(@listeners, state, @route(state, target))
+  nodes = @route(state, target)
+  planned = plan_visits(@listeners, state, @audible(nodes), target)
   var heard: Size = 0
   deliver(event, planned, edit heard, edit state, edit self, handle)
 }

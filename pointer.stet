@@ -399,8 +399,9 @@ fn Pointer.send_press<Node, Event, Listener, State, E>(
   proved require @held is none and @holders.is_empty()
 
   spec route = (old router).route(old state, target) catch _ { [] }
-  spec visits = way_down(old router.listeners, old state, route, route.size)
-    + way_up(old router.listeners, old state, route, 0)
+  spec audible = (old router).audible(route)
+  spec visits = way_down(old router.listeners, old state, audible, target, audible.size)
+    + way_up(old router.listeners, old state, audible, target, 0)
 
   claim fails == (route.is_empty() or notify failed _) except [handle]
   claim if succeeds {
@@ -426,7 +427,7 @@ fn Pointer.send_press<Node, Event, Listener, State, E>(
     and every i in 0..@holders.size { is_next_after(visits[i], @holders, i) }
 
   nodes = router.route(state, target)
-  var planned = plan_visits(router.listeners, state, nodes), heard: Size = 0
+  var planned = plan_visits(router.listeners, state, router.audible(nodes), target), heard: Size = 0
   outcome = deliver(event, planned, edit heard, edit state, edit router, handle) catch failure {
     @hold(planned, heard)
     fail failure

@@ -14,15 +14,18 @@ pub data Visit<Node: Key + Copy + Owned, Listener: Copy + Owned> {
   target: Node,   // The node that the event was sent to, or that's being entered or left.
 }
 
-// Lists the visits of an event that goes down a route and back up.
+// Lists the visits of an event that goes down a route and back up. The route has no silent nodes,
+// so it may end above the target.
 pub fn plan_visits<State, Node: Key + Copy + Owned, Listener: Copy + Owned>(
   listeners: Listeners<State, Node, Listener>,
   state: State,
   route: [Node],
+  target: Node,
 ) -> List<Visit<Node, Listener>> {
   claim identical(
     result,
-    way_down(listeners, state, route, route.size) + way_up(listeners, state, route, 0),
+    way_down(listeners, state, route, target, route.size)
+      + way_up(listeners, state, route, target, 0),
   )
 
   claim every visit in result { was_asked_for(visit, listeners, state, route) }
@@ -30,41 +33,43 @@ pub fn plan_visits<State, Node: Key + Copy + Owned, Listener: Copy + Owned>(
 
   var visits = List<Visit<Node, Listener>>()
   for depth in 0..route.size {
-    invariant identical(visits, way_down(listeners, state, route, depth))
+    invariant identical(visits, way_down(listeners, state, route, target, depth))
 
-    add_visits(edit visits, listeners, state, route[depth..], :capture)
+    add_visits(edit visits, listeners, state, route[depth..], target, :capture)
   }
 
   for depth in reverse 0..route.size {
     invariant identical(
       visits,
-      way_down(listeners, state, route, route.size) + way_up(listeners, state, route, depth),
+      way_down(listeners, state, route, target, route.size)
+        + way_up(listeners, state, route, target, depth),
     )
 
-    add_visits(edit visits, listeners, state, route[depth..], :bubble)
+    add_visits(edit visits, listeners, state, route[depth..], target, :bubble)
   }
 
   visits
 }
 
-// Adds one node's visits for one phase. `path` leads from that node down to the target.
+// Adds one node's visits for one phase. `path` leads from that node to the route's end.
 fn add_visits<State, Node: Key + Copy + Owned, Listener: Copy + Owned>(
   edit visits: List<Visit<Node, Listener>>,
   listeners: Listeners<State, Node, Listener>,
   state: State,
   path: [Node],
+  target: Node,
   phase: Phase,
 ) {
   require path.size > 0
-  claim identical(visits, old visits + turns(listeners.on(path[0]), state, path, phase))
+  claim identical(visits, old visits + turns(listeners.on(path[0]), state, path, target, phase))
 
   spec in_phase = listeners.on(path[0]).filter(entry => entry.phase == phase)
-  proof other_phase_has_no_turns(listeners.on(path[0]), state, path, phase)
+  proof other_phase_has_no_turns(listeners.on(path[0]), state, path, target, phase)
   for done, entry in listeners.select(path[0], entry => entry.phase == phase) {
-    invariant identical(visits, old visits + turns(in_phase[..done], state, path, phase))
+    invariant identical(visits, old visits + turns(in_phase[..done], state, path, target, phase))
 
     at = find_subject(entry, state, path) else continue
-    visits.push(visit_for(entry, path[at], path[path.size - 1]))
+    visits.push(visit_for(entry, path[at], target))
   }
 }
 
@@ -189,6 +194,7 @@ pub spec fn way_down<State, Node: Key + Copy + Owned, Listener: Copy + Owned>(
   listeners: Listeners<State, Node, Listener>,
   state: State,
   route: [Node],
+  target: Node,
   count: Int,
 ) -> [Visit<Node, Listener>] {
   claim every visit in result { was_asked_for(visit, listeners, state, route) }
@@ -200,15 +206,16 @@ pub spec fn way_down<State, Node: Key + Copy + Owned, Listener: Copy + Owned>(
   claim if is_distinct(route) { has_distinct_listeners(result) }
 
   if not 0 < count <= route.size { return [] }
-  way_down(listeners, state, route, count - 1)
-    + turns(listeners.on(route[count - 1]), state, route[count - 1..], :capture)
+  way_down(listeners, state, route, target, count - 1)
+    + turns(listeners.on(route[count - 1]), state, route[count - 1..], target, :capture)
 }
 
-// The bubble visits from the target up to the node at `depth`.
+// The bubble visits from the route's end up to the node at `depth`.
 pub spec fn way_up<State, Node: Key + Copy + Owned, Listener: Copy + Owned>(
   listeners: Listeners<State, Node, Listener>,
   state: State,
   route: [Node],
+  target: Node,
   depth: Int,
 ) -> [Visit<Node, Listener>] {
   decreases route.size - depth
@@ -221,8 +228,8 @@ pub spec fn way_up<State, Node: Key + Copy + Owned, Listener: Copy + Owned>(
   claim if is_distinct(route) { has_distinct_listeners(result) }
 
   if not 0 <= depth < route.size { return [] }
-  way_up(listeners, state, route, depth + 1)
-    + turns(listeners.on(route[depth]), state, route[depth..], :bubble)
+  way_up(listeners, state, route, target, depth + 1)
+    + turns(listeners.on(route[depth]), state, route[depth..], target, :bubble)
 }
 
 // A visit for each of these listeners of `path[0]` that's in the phase and has a subject.
@@ -230,6 +237,7 @@ pub spec fn turns<State, Node: Key + Copy + Owned, Listener: Copy + Owned>(
   entries: [Entry<State, Node, Listener>],
   state: State,
   path: [Node],
+  target: Node,
   phase: Phase,
 ) -> [Visit<Node, Listener>] {
   claim every visit in result {
@@ -242,7 +250,7 @@ pub spec fn turns<State, Node: Key + Copy + Owned, Listener: Copy + Owned>(
   claim if has_distinct_ids(entries) { has_distinct_listeners(result) }
 
   if entries.size == 0 or path.size == 0 { return [] }
-  earlier = turns(entries[..entries.size - 1], state, path, phase)
+  earlier = turns(entries[..entries.size - 1], state, path, target, phase)
   entry = entries[entries.size - 1]
   if entry.phase != phase { return earlier }
   at = find_subject(entry, state, path) else return earlier
@@ -253,7 +261,7 @@ pub spec fn turns<State, Node: Key + Copy + Owned, Listener: Copy + Owned>(
       phase,
       node: path[0],
       subject: path[at],
-      target: path[path.size - 1],
+      target,
     },
   ]
 }
@@ -262,15 +270,16 @@ proof fn other_phase_has_no_turns<State, Node: Key + Copy + Owned, Listener: Cop
   entries: [Entry<State, Node, Listener>],
   state: State,
   path: [Node],
+  target: Node,
   phase: Phase,
 ) {
   claim identical(
-    turns(entries.filter(entry => entry.phase == phase), state, path, phase),
-    turns(entries, state, path, phase),
+    turns(entries.filter(entry => entry.phase == phase), state, path, target, phase),
+    turns(entries, state, path, target, phase),
   )
 
   if entries.size > 0 {
-    other_phase_has_no_turns(entries[..entries.size - 1], state, path, phase)
+    other_phase_has_no_turns(entries[..entries.size - 1], state, path, target, phase)
   }
 }
 

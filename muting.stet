@@ -1,0 +1,20 @@
+// Mutes nodes. A node is silent while it or any of its ancestors is muted.
+
+part of eventtree
+
+// Silences a node and its descendants, from the next event on. Their listeners are passed over, and
+// nobody hears on their behalf. A leave, release or cancel that's already owed is still sent.
+pub fn Router.mute(edit self, node: Node) { @muted.add(node) }
+
+// Undoes any number of mutes of this node. It stays silent while an ancestor is muted.
+pub fn Router.unmute(edit self, node: Node) { @muted.swap_remove(node) }
+
+// Whether this node itself is muted, whatever its ancestors are.
+pub fn Router.is_muted(self, node: Node) -> Bool { @muted.has(node) }
+
+// Returns the nodes of a route that aren't silent, which are those above its first muted one.
+fn Router.audible(self, route: [Node]) -> [Node] {
+  from route
+
+  route[..route.find_where(node => @is_muted(node)) else route.size]
+}
