@@ -7,8 +7,9 @@ part of eventtree
 // the same leaves again. One that's dropped or overwritten sends none, so clear it first.
 //
 // An enter goes to the node's own listeners, and to each delegated listener above it whose test the
-// node passes. The node's leave goes to exactly those, even if the node or the listener has been
-// removed by then. Neither event bubbles, and the handler's response to them is ignored.
+// node passes, or to nobody if the node is silent. The node's leave goes to exactly those, even if
+// the node has been muted, or it or the listener removed, by then. Neither event bubbles, and the
+// handler's response to them is ignored.
 pub unique type Tracker<Node: Key + Copy + Owned, Event: Owned, Listener: Copy + Owned> {
   enter: Event,
   leave: Event,
@@ -57,7 +58,8 @@ pub fn Tracker.move_to<Node, Event, Listener, State, E>(
   spec route = (old router).route(old state, target) catch _ { [] }
   spec shared = shared_size(old @inside, route)
   spec leaves = (old @owed).count(arrival => arrival.depth >= shared)
-  spec enters = way_in(old router.listeners, old state, route, shared, route.size)
+  spec audible = (old router).audible(route)
+  spec enters = way_in(old router.listeners, old state, audible, shared, audible.size)
 
   claim if succeeds {
     @target() == target and every arrival in @owed { @is_inside(arrival.visit.subject) }
@@ -150,7 +152,7 @@ pub fn Tracker.move_to<Node, Event, Listener, State, E>(
 
   nodes = router.route(state, target)
   kept = shared_size(@inside, nodes)
-  arrivals = plan_arrivals(router.listeners, state, nodes, kept)
+  arrivals = plan_arrivals(router.listeners, state, router.audible(nodes), kept)
   @leave_below(kept, edit state, edit router, handle)
 
   // The proof passes without these steps, but takes much longer.

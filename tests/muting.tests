@@ -1,4 +1,4 @@
-import eventtree { Cycle, ListenerId, Outcome, Response, Router, Visit }
+import eventtree { Cycle, ListenerId, Outcome, Pointer, Response, Router, Tracker, Visit }
 
 // What a listener does when it hears an event, besides noting it.
 type Reaction = mute(Text) | unmute(Text)
@@ -13,7 +13,14 @@ data Screen {
 
 type Events = Router<Screen, Text, Text, Text>
 
-type App { screen: Screen, router: Events, thumb_id: ListenerId<Text> }
+type App {
+  screen: Screen,
+  router: Events,
+  thumb_id: ListenerId<Text>,
+  tracker: Tracker<Text, Text, Text> = Tracker.new("enter", "leave"),
+  pointer: Pointer<Text, Text, Text> = Pointer.new("enter", "leave", "cancel"),
+  clicked: Text? = none,  // By the last release.
+}
 
 fn parent_of(screen: Screen, node: Text) -> Text? { screen.parents.get(node) }
 fn is_row(_screen: Screen, node: Text) -> Bool { node.starts_with("row") }
@@ -64,6 +71,32 @@ fn App.dispatch(edit self, target: Text, event: Text = "") -> Text {
   @screen.targets.clear()
   expect @router.dispatch(edit @screen, target, event, handle) == Outcome {}
   expect @screen.targets.all(seen => seen == target)
+  @news()
+}
+
+fn App.track(edit self, target: Text) -> Text {
+  @tracker.move_to(edit @screen, edit @router, target, handle)
+  @news()
+}
+
+fn App.move(edit self, target: Text) -> Text {
+  _ = @pointer.move_to(edit @screen, edit @router, target, "move", handle)
+  @news()
+}
+
+fn App.press(edit self, target: Text) -> Text {
+  _ = @pointer.press(edit @screen, edit @router, target, "press", handle)
+  @news()
+}
+
+fn App.release(edit self, target: Text) -> Text {
+  @clicked = @pointer.release(edit @screen, edit @router, target, "release", "click", handle)?.node
+  @news()
+}
+
+fn App.clear(edit self) -> Text {
+  @tracker.clear(edit @screen, edit @router, handle)
+  @pointer.clear(edit @screen, edit @router, handle)
   @news()
 }
 
@@ -145,4 +178,58 @@ test "a circle is refused even at or above a muted node" {
   app.router.mute(each("label", "list"))
   app.screen.parents["window"] = "list"
   expect app.router.dispatch(edit app.screen, "label", "", handle) fails Cycle {}
+}
+
+test "a tracker goes into silent nodes, and nobody hears of them" {
+  var app = new_app()
+  app.router.mute("row 1")
+  expect app.track("label") == "enter W"
+  expect app.tracker.target() == "label" and app.tracker.is_inside("row 1")
+  expect app.track("row 2") == "enter R2"
+  expect app.clear() == "leave R2, leave W"
+}
+
+test "a silent node is still pressed and clicked" {
+  var app = new_app()
+  app.router.mute("thumb")
+  expect app.press("thumb") == "enter W, press W" and app.pointer.pressed() == "thumb"
+  expect app.move("thumb") == "move W"
+  expect app.release("thumb") == "release W, click W" and app.clicked == "thumb"
+  expect app.clear() == "leave W"
+}
+
+test "a node that falls silent still hears the leave that it's owed" {
+  var app = new_app()
+  expect app.track("label") == "enter W, enter R1, enter L"
+  app.router.mute("window")
+  expect app.track("label") == ""
+  expect app.track("icon") == "leave L"
+  expect app.track("label") == ""
+  expect app.clear() == "leave R1, leave W"
+}
+
+test "a holder that falls silent still hears its release or cancel, but no click" {
+  var app = new_app()
+  app.screen.reactions["press T"] = :mute("thumb")
+  expect app.press("thumb") == "enter W, enter T, press W, press T"
+  expect app.release("thumb") == "release W, release T, click W" and app.clicked == "thumb"
+  app.router.unmute("thumb")
+  expect app.press("thumb") == "press W, press T"
+  expect app.clear() == "cancel W, cancel T, leave T, leave W"
+}
+
+test "a node that's unmuted hears no end of an enter or a press that it missed" {
+  var app = new_app()
+  app.router.mute("thumb")
+  expect app.press("thumb") == "enter W, press W"
+  app.router.unmute("thumb")
+  expect app.move("thumb") == "move W"
+  expect app.release("thumb") == "release W, click W, click T"
+  expect app.clear() == "leave W"
+}
+
+test "a mute during the hover changes the press, and not the hover's other enters" {
+  var app = new_app()
+  app.screen.reactions["enter W"] = :mute("thumb")
+  expect app.press("thumb") == "enter W, enter T, press W"
 }
