@@ -18,3 +18,23 @@ fn Router.audible(self, route: [Node]) -> [Node] {
 
   route[..route.find_where(node => @is_muted(node)) else route.size]
 }
+
+// Says whether each of these visits' nodes and subjects is silent, as the tree is now. If nothing
+// is muted it's empty, and the tree isn't looked at.
+fn Router.silence_of(self, state: State, visits: [Visit<Node, Listener>]) -> Map<Node, Bool> {
+  var known = Map<Node, Bool>()
+  if @muted.is_empty() { return known }
+  for visit in visits {
+    look_up(edit known, visit.node, @muted, node => @parent_of(state, node))
+    look_up(edit known, visit.subject, @muted, node => @parent_of(state, node))
+  }
+
+  known
+}
+
+fn is_silenced<Node: Key + Copy + Owned, Listener: Copy + Owned>(
+  visit: Visit<Node, Listener>,
+  known: Map<Node, Bool>,
+) -> Bool {
+  known.get(visit.node) == true or known.get(visit.subject) == true
+}

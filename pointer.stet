@@ -7,7 +7,8 @@ part of eventtree
 //
 // The listeners that hear a press are its holders. They alone hear the moves that follow, and then
 // one release or cancel each. They hear those in the same order and with the same visits as the
-// press, whatever has become of the tree and the listeners, and can't stop them.
+// press, whatever has become of the tree and the listeners, and can't stop them. A holder misses
+// the moves that are made while its node or its subject is silent, but never its release or cancel.
 //
 // A call's steps are the cancels that are owed, the hover, its own event and any click. Each is
 // fixed when it begins. A target whose parents form a circle is refused before any of them, and
@@ -446,7 +447,7 @@ fn Pointer.hold(edit self, take planned: List<Visit<Node, Listener>>, heard: Siz
   @holders = planned
 }
 
-// Sends a move to each holder.
+// Sends a move to each holder, unless its node or its subject is silent.
 fn Pointer.send_drag<Node, Event, Listener, State, E>(
   self,
   event: Event,
@@ -454,19 +455,24 @@ fn Pointer.send_drag<Node, Event, Listener, State, E>(
   edit router: Router<State, Node, Event, Listener>,
   handle: Handler<State, Node, Event, Listener, E>,
 ) -> Outcome fails E {
+  spec found = (old router).silence_of(old state, @holders)
+  spec hearers = @holders.filter(visit => not is_silenced(visit, found))
+
   claim fails == (notify failed _) except [handle]
   claim before notify { notify never failed _ } except [handle]
   claim before notify<Node, Event, Listener>(given, visit, _, _, _) {
-    is_next_after(visit, @holders, notify.calls.size) and identical(given, event)
+    is_next_after(visit, hearers, notify.calls.size) and identical(given, event)
   } except [handle]
 
-  claim if succeeds { notify.calls.size == @holders.size and not result.is_stopped } except [handle]
+  claim if succeeds { notify.calls.size == hearers.size and not result.is_stopped } except [handle]
   claim if succeeds {
     result.is_prevented == any notify returned response { response is :prevent | :stop_and_prevent }
   } except [handle]
 
+  known = router.silence_of(state, @holders)
   var outcome = Outcome {}
   for visit in reverse @holders {
+    if is_silenced(visit, known) { continue }
     response = notify(event, visit, edit state, edit router, handle)
     if response.prevents { outcome.is_prevented = true }
   }

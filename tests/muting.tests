@@ -233,3 +233,50 @@ test "a mute during the hover changes the press, and not the hover's other enter
   app.screen.reactions["enter W"] = :mute("thumb")
   expect app.press("thumb") == "enter W, enter T, press W"
 }
+
+fn app_with_label_pressed() -> App {
+  var app = new_app()
+  expect app.press("label") == "enter W, enter R1, enter L, press W, press L, press R1"
+  app
+}
+
+test "a holder misses a drag's moves while its node or its subject is silent" {
+  (muted, heard) = each(
+    ("thumb", "move W, move L, move R1"),
+    ("label", "move W, move R1"),
+    ("row 1", "move W"),
+    ("window", ""),
+  )
+
+  var app = app_with_label_pressed()
+  app.router.mute(muted)
+  expect app.move("label") == heard and app.pointer.pressed() == "label"
+  app.router.unmute(muted)
+  expect app.move("label") == "move W, move L, move R1"
+}
+
+test "a holder's silence goes by where it is now, and not by where it was pressed" {
+  (muted, heard) = each(("thumb", "move W"), ("list", "move W, move L"))
+  var app = app_with_label_pressed()
+  _ = app.move("window")
+  app.screen.parents["row 1"] = "thumb"
+  app.router.mute(muted)
+  expect app.move("window") == heard
+}
+
+test "a circle above a holder doesn't fail a drag, and silences it only if it has a muted node" {
+  (muted, heard) = each(("thumb", "move W, move L, move R1"), ("row 2", "move W"))
+  var app = app_with_label_pressed()
+  _ = app.move("window")
+  app.screen.parents["list"] = "row 2"
+  app.router.mute(muted)
+  expect app.move("window") == heard
+}
+
+test "who hears a drag's move is fixed after its hover, and before the first holder hears it" {
+  var app = app_with_label_pressed()
+  app.screen.reactions["leave L"] = :mute("label")
+  app.screen.reactions["move W"] = :mute("list")
+  expect app.move("icon") == "leave L, move W, move R1"
+  expect app.move("icon") == "move W"
+}
