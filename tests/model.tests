@@ -1,5 +1,5 @@
 // Runs random steps through the package and through a slow, plain model, whose handlers change the
-// tree and the listeners as they go, post and dispatch other events, and sometimes fail.
+// tree and the listeners as they go, mute, post and dispatch other events, and sometimes fail.
 import eventtree { Cycle, ListenerId, Outcome, Phase, Pointer, Response, Router, Tracker, Visit }
 import random
 
@@ -25,6 +25,8 @@ type Change =
   | set_parent(Node, Node?)
   | remove(Node)
   | mark(Node)
+  | mute(Node)
+  | unmute(Node)
   | unlisten(Int)
   | add(Node)
   | post(Node)
@@ -59,6 +61,7 @@ data Refused {}
 data World {
   parents: List<Node?> = [none, 0, 1, 2, 1, 4],
   marked: List<Bool> = [true, false, true, true, false, true],
+  muted: List<Bool> = List.filled(node_count, false),
   rules: List<Rule> = [],
   heard: List<Heard> = [],
   posted: List<(Node, Event)> = [],  // All that have ever been posted.
@@ -75,11 +78,14 @@ fn World.apply(edit self, change: Change) {
     :set_parent(node, parent) => @parents[node] = parent
     :remove(node) => {
       @parents[node] = none
+      @muted[node] = false
       for edit rule in @rules {
         if rule.node == node { rule.is_live = false }
       }
     }
     :mark(node) => @marked[node] = not @marked[node]
+    :mute(node) => @muted[node] = true
+    :unmute(node) => @muted[node] = false
     :unlisten(number) => if edit @rules.get(number) is some(rule) { rule.is_live = false }
     :add(node) => @rules.push(plain_rule(node))
     :post(node) => @posted.push((node, :follow_up(@posted.size)))
@@ -110,6 +116,17 @@ fn Model.route(self, target: Node) -> List<Node>? {
   route
 }
 
+// Even in a circle, every ancestor is fewer than `node_count` steps away.
+fn World.is_silent(self, node: Node) -> Bool {
+  var above = node
+  for _ in 0..node_count {
+    if @muted[above] { return true }
+    above = @parents[above] else return false
+  }
+
+  false
+}
+
 fn Model.call(edit self, heard: Heard) -> Script {
   @world.heard.push(heard)
   script = @world.rules[heard.rule].script.on(heard.event)
@@ -131,11 +148,12 @@ fn Model.dispatch(edit self, target: Node, event: Event) -> Ending {
   var outcome = Outcome {}
   for (node, phase) in places {
     if outcome.is_stopped { break }
+    if before.is_silent(node) { continue }
     below = route[(route.find(node) else panic("it's on the route")) + 1..]
     for number, rule in before.rules {
       if not rule.is_live or rule.node != node or rule.phase != phase { continue }
       subjects: List<Node> = if rule.is_delegated {
-        below.filter(n => before.marked[n])
+        below.filter(n => before.marked[n] and not before.is_silent(n))
       } else {
         [node]
       }
@@ -176,6 +194,7 @@ fn Model.follow(edit self, who: Who, route: [Node]) -> Ending {
         }
 
         if not rule.is_live or rule.node != node or not is_for_subject { continue }
+        if before.is_silent(node) or before.is_silent(subject) { continue }
         heard = Heard {
           event: :sent(who, :enter),
           rule: number,
@@ -195,10 +214,15 @@ fn Model.follow(edit self, who: Who, route: [Node]) -> Ending {
   :done(Outcome {})
 }
 
-// Sends an event to each holder that has had no release or cancel.
+// Sends an event to each holder that has had no release or cancel. Only a move can be missed.
 fn Model.tell_holders(edit self, who: PointerId, kind: Kind) -> Ending {
+  before = copy @world
   var outcome = Outcome {}
   for heard in copy @buttons[who].holders {
+    if kind == :move and (before.is_silent(heard.node) or before.is_silent(heard.subject)) {
+      continue
+    }
+
     if kind != :move { @buttons[who].holders.retain(other => other != heard) }
     script = @call(Heard { ..heard, event: :sent(who, kind) })
     if script.is_failing { return :refused }
@@ -317,6 +341,8 @@ fn make_change(edit state: State, edit router: WorldRouter, change: Change) {
   match change {
     :add(node) => return add_rule(edit state, edit router, plain_rule(node))
     :remove(node) => router.forget(node)
+    :mute(node) => router.mute(node)
+    :unmute(node) => router.unmute(node)
     :unlisten(number) => if state.ids.get(number) is some(id) {
       if router.unlisten(id) != state.world.rules[number].is_live { panic("unlisten was wrong") }
     }
@@ -458,14 +484,27 @@ fn any_action(edit rng: random.Rng) -> Action {
   }
 }
 
+// Most are unmutes, so that the whole tree is seldom silent.
+fn any_muting(edit rng: random.Rng) -> Change {
+  node = any_node(edit rng)
+  if rng.below(4) == 0 { :mute(node) } else { :unmute(node) }
+}
+
 // With pointers, each step is followed by two of theirs, and most scripts are for one kind of
-// event.
-fn any_steps(seed: u64, has_pointers: Bool) -> List<Step> {
+// event. With mutes, one comes before each step, and some scripts make one.
+fn any_steps(seed: u64, has_pointers: Bool, has_mutes: Bool) -> List<Step> {
   var rng = random.new(seed), steps = List<Step>()
   for _ in 0..80 {
     var step = any_step(edit rng)
     if has_pointers and rng.below(5) > 0 and edit step is :listen(rule) {
       rule.script.only_on = Kind.all[rng.below(Kind.all.size)]
+    }
+
+    if has_mutes {
+      steps.push(:change(any_muting(edit rng)))
+      if rng.below(4) == 0 and edit step is :listen(rule) {
+        rule.script.change = any_muting(edit rng)
+      }
     }
 
     steps.push(step)
@@ -480,10 +519,11 @@ fn any_steps(seed: u64, has_pointers: Bool) -> List<Step> {
 
 test "the package agrees with a plain model" (seed: u64) {
   var real = Real {}, model = Model {}
-  for step in any_steps(seed, has_pointers: each(false, true)) {
+  for step in any_steps(seed, has_pointers: each(false, true), has_mutes: each(false, true)) {
     expect real.step(step) == model.step(step)
     expect real.state.world == model.world
     expect real.waiting() == model.world.posted[model.taken..]
+    expect every node in 0..node_count { real.router.is_muted(node) == model.world.muted[node] }
     tracked = model.hovers[tracker_id].inside
     expect real.tracker.target() == tracked.last()
     expect every node in 0..node_count { real.tracker.is_inside(node) == tracked.has(node) }
@@ -507,7 +547,10 @@ fn Real.clear_all(edit self) {
 
 test "enters and leaves alternate, and end balanced" (seed: u64) {
   var real = Real {}
-  for step in any_steps(seed, has_pointers: each(false, true)) { _ = real.step(step) }
+  for step in any_steps(seed, has_pointers: each(false, true), has_mutes: each(false, true)) {
+    _ = real.step(step)
+  }
+
   real.clear_all()
 
   var inside = Set<(Who, Int, Node)>()
@@ -551,7 +594,7 @@ fn Audit.check(edit self, action: Action, world: World, start: Size) {
 
 test "a press ends once for each listener that heard it, and clicks at most once" (seed: u64) {
   var real = Real {}, audit = Audit {}
-  for step in any_steps(seed, has_pointers: true) {
+  for step in any_steps(seed, has_pointers: true, has_mutes: each(false, true)) {
     start = real.state.world.heard.size
     is_refused = real.step(step) is :cycle and real.state.world.heard.size == start
     if step is :use_pointer(0, action) and not is_refused {
