@@ -16,6 +16,7 @@ pub fn Router.is_muted(self, node: Node) -> Bool { @muted.has(node) }
 fn Router.audible(self, route: [Node]) -> [Node] {
   from route
 
+  if @muted.is_empty() { return route }
   route[..route.find_where(node => @is_muted(node)) else route.size]
 }
 

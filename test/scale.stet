@@ -118,6 +118,32 @@ fn hold_large_presses() {
   Console.print("a long drag, and a million cancels that fail: {Clock.monotonic() - start}")
 }
 
+// A move mustn't walk the whole way up from each holder to see whether it's silent.
+fn mute_during_deep_press() {
+  var state = State { ballast: [] }, router = TallyRouter.new(parent_in_chain)
+  var pointer = Pointer<Int, Event, ()>.new(:enter, :leave, :cancel)
+  for node in 1..=size { router.listen(node, ()) }
+
+  start = Clock.monotonic()
+  _ = pointer.press(edit state, edit router, size, :press, count)
+  router.mute(size / 2 + 1)
+  _ = pointer.move_to(edit state, edit router, size, :move, count)
+  _ = pointer.release(edit state, edit router, size, :release, :click, count)
+  pointer.clear(edit state, edit router, count)
+
+  expected = Tally {
+    clicks: size / 2,
+    enters: size,
+    leaves: size,
+    presses: size,
+    moves: size / 2,
+    releases: size,
+  }
+
+  if state.tally != expected { fail WrongTally { got: state.tally, expected } }
+  Console.print("a million holders, half of which fall silent: {Clock.monotonic() - start}")
+}
+
 fn click_one_shot_listeners() {
   var state = State { ballast: [] }, router = TallyRouter.new(parent_in_chain)
   for _ in 0..size { router.listen(1, ()) }
@@ -151,6 +177,15 @@ fn exercise_all() {
   for node in 1..1 << 20 { wide.listen(node, ()) }
   exercise("each leaf of a million nodes", wide, leaves, 20 * leaves.size, (1 << 20) - 1)
 
+  var muted = TallyRouter.new(parent_in_heap)
+  muted.listen(1, ())
+  for leaf in leaves {
+    muted.listen(leaf, ())
+    muted.mute(leaf)
+  }
+
+  exercise("every leaf muted", muted, leaves, leaves.size, 1)
+
   var chosen = TallyRouter.new(parent_in_heap)
   chosen.delegate(1, is_among(_, _, Set.of(leaves)), ())
   exercise("a test that holds every leaf", chosen, leaves, leaves.size, leaves.size)
@@ -160,4 +195,5 @@ fn exercise_all() {
   exercise("a million listeners on one node", crowded, [2, 3], 2 * size, size)
   click_one_shot_listeners()
   hold_large_presses()
+  mute_during_deep_press()
 }

@@ -6,7 +6,16 @@ import eventtree { Phase, Pointer, Response, Router, Tracker, Visit }
 data Tree {}
 type Event = click | enter | leave | button
 type TreeRouter = Router<Tree, Int, Event, ()>
-type Step = click(Int) | point(Int) | clear | move(Int) | press(Int) | release(Int) | cancel
+
+type Step =
+  | click(Int)
+  | point(Int)
+  | clear
+  | move(Int)
+  | press(Int)
+  | release(Int)
+  | cancel
+  | mute(Int)
 
 fn parent_of(_tree: Tree, node: Int) -> Int? {
   if node > 1 { node / 2 } else { none }
@@ -45,6 +54,7 @@ fn expect_calls(size: Int, steps: [Step], parents: Int, tests: Int) {
       :move(target) => _ = mouse.move_to(edit tree, edit router, target, :button, handle)
       :press(target) => _ = mouse.press(edit tree, edit router, target, :button, handle)
       :release(target) => _ = mouse.release(edit tree, edit router, target, :button, :click, handle)
+      :mute(node) => router.mute(node)
       :cancel => mouse.cancel(edit tree, edit router, handle)
       :clear => {
         pointer.clear(edit tree, edit router, handle)
@@ -100,4 +110,15 @@ test "a pointer walks a route to refuse a circle, and again for each step that n
 
   // The press makes the tests of a tracker's first move and of a dispatch.
   expect_calls(each(15, 2000), [:press(15), step], 3 * 4 + parents, 12 + 12 + tests)
+}
+
+test "muting adds no walk to a dispatch or a move, and a silent node isn't tested" {
+  // Of 1, 3, 7, 15, only 3 is put to the tests of the two listeners on 1.
+  step = each(Step.click(15), Step.point(15))
+  expect_calls(each(15, 2000), [:mute(7), step], parents: 4, tests: 2)
+}
+
+test "while anything is muted, a drag asks once for each parent above its holders" {
+  (step, parents) = each((Step.move(15), 2 * 4 + 4), (Step.cancel, 0), (Step.clear, 0))
+  expect_calls(each(15, 2000), [:press(15), :mute(2), step], 3 * 4 + parents, 12 + 12)
 }
