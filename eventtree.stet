@@ -49,6 +49,7 @@ pub type Router<State, Node: Key + Copy + Owned, Event: Owned, Listener: Copy + 
   claim every pub method except [listen, delegate, unlisten, forget, dispatch] {
     identical(@listeners, old @listeners)
   }
+  claim every pub method except [mute, unmute, forget, dispatch] { identical(@muted, old @muted) }
   claim every pub method except [dispatch] { @listeners.remembers_ids_of(old @listeners) }
 
 // Does what a listener stands for. It may change the state, add or remove listeners, mute or
@@ -65,7 +66,9 @@ pub fn Router.new(
   take parent_of: fn(State, Node) -> Node?,
 ) -> Router<State, Node, Event, Listener> {
   claim identical(result.parent_of, parent_of) and result.waiting.is_empty()
-  claim every node: Node { result.listeners.on(node).is_empty() }
+  claim every node: Node {
+    result.listeners.on(node).is_empty() and not result.is_muted(node)
+  }
 
   Router { parent_of, listeners: Listeners.new() }
 }
@@ -113,6 +116,7 @@ pub fn Router.unlisten(edit self, id: ListenerId<Node>) -> ignorable Bool {
 // node that you remove from the tree for good.
 pub fn Router.forget(edit self, node: Node) {
   claim @listeners.on(node).is_empty() and @has_same_listeners_but(old self, node)
+  claim not @is_muted(node) and @has_same_mutes_but(old self, node)
 
   @listeners.remove_all(node)
   @unmute(node)
@@ -147,11 +151,16 @@ pub fn Router.dispatch<State, Node, Event, Listener, E>(
 
   // Nobody hears about a node that they didn't ask about, or hears the event twice.
   claim before notify<Node, Event, Listener>(_, visit, _, _, _) {
-    was_asked_for(visit, old @listeners, old state, route)
+    was_asked_for(visit, old @listeners, old state, audible)
   } except [handle]
 
   claim before notify<Node, Event, Listener>(_, next, _, _, _) {
     every notify<Node, Event, Listener>(_, earlier, _, _, _) returned _ { next.id != earlier.id }
+  } except [handle]
+
+  // No silent node hears it, and nobody does on one's behalf.
+  claim before notify<Node, Event, Listener>(_, visit, _, _, _) {
+    (old self).spares_silent_nodes(visit, route)
   } except [handle]
 
   // Each half of the outcome depends only on its own half of the responses.
@@ -182,13 +191,15 @@ pub fn Router.dispatch<State, Node, Event, Listener, E>(
   // Nobody hears anything more once the handler has failed.
   claim before notify { notify never failed _ } except [handle]
 
-  // Only the handler posts or takes a follow-up, or adds or removes a listener.
+  // Only the handler posts or takes a follow-up, adds or removes a listener, or mutes or unmutes.
   claim never uses Router.post except [handle]
   claim never uses Router.next_posted except [handle]
   claim never uses Listeners.new except [handle]
   claim never uses Listeners.add except [handle]
   claim never uses Listeners.remove except [handle]
   claim never uses Listeners.remove_all except [handle]
+  claim never uses Router.mute except [handle]
+  claim never uses Router.unmute except [handle]
 
   nodes = @route(state, target)
   planned = plan_visits(@listeners, state, @audible(nodes), target)

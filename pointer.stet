@@ -418,6 +418,11 @@ fn Pointer.send_press<Node, Event, Listener, State, E>(
 
   claim if succeeds { deliver returned result } except [handle]
 
+  // No silent node hears it, and nobody does on one's behalf.
+  claim before notify<Node, Event, Listener>(_, visit, _, _, _) {
+    (old router).spares_silent_nodes(visit, route)
+  } except [handle]
+
   // The holders are exactly those who heard it, in the same order.
   claim before notify<Node, Event, Listener>(_, visit, _, _, _) {
     notify.calls.size < visits.size and identical(visit, visits[notify.calls.size])

@@ -108,8 +108,13 @@ pub fn Tracker.move_to<Node, Event, Listener, State, E>(
 
   // Nobody hears an enter for a node that they didn't ask about, or that the tracker has stayed in.
   claim before Tracker<Node, Event, Listener>.send_enter<State>(_, visit, _, _, _) {
-    was_asked_for(visit, old router.listeners, old state, route)
+    was_asked_for(visit, old router.listeners, old state, audible)
       and not route[..shared].has(visit.subject)
+  } except [handle]
+
+  // No silent node hears an enter, and nobody does on one's behalf.
+  claim before Tracker<Node, Event, Listener>.send_enter<State>(_, visit, _, _, _) {
+    (old router).spares_silent_nodes(visit, route)
   } except [handle]
 
   // A move sends leaves that are owed, and then enters. Afterward, even if it failed, what's owed
@@ -142,13 +147,15 @@ pub fn Tracker.move_to<Node, Event, Listener, State, E>(
 
   claim never uses notify except [Tracker.send_enter, Tracker.send_leave, handle]
 
-  // Only the handler posts or takes a follow-up, or adds or removes a listener.
+  // Only the handler posts or takes a follow-up, adds or removes a listener, or mutes or unmutes.
   claim never uses Router.post except [handle]
   claim never uses Router.next_posted except [handle]
   claim never uses Listeners.new except [handle]
   claim never uses Listeners.add except [handle]
   claim never uses Listeners.remove except [handle]
   claim never uses Listeners.remove_all except [handle]
+  claim never uses Router.mute except [handle]
+  claim never uses Router.unmute except [handle]
 
   nodes = router.route(state, target)
   kept = shared_size(@inside, nodes)
@@ -196,13 +203,15 @@ pub fn Tracker.clear<Node, Event, Listener, State, E>(
   claim Tracker.send_enter never called except [handle]
   claim never uses notify except [Tracker.send_enter, Tracker.send_leave, handle]
 
-  // Only the handler posts or takes a follow-up, or adds or removes a listener.
+  // Only the handler posts or takes a follow-up, adds or removes a listener, or mutes or unmutes.
   claim never uses Router.post except [handle]
   claim never uses Router.next_posted except [handle]
   claim never uses Listeners.new except [handle]
   claim never uses Listeners.add except [handle]
   claim never uses Listeners.remove except [handle]
   claim never uses Listeners.remove_all except [handle]
+  claim never uses Router.mute except [handle]
+  claim never uses Router.unmute except [handle]
 
   @leave_below(0, edit state, edit router, handle)
 }
