@@ -9,7 +9,7 @@ part delivery, muting, pointer, tracker
 
 import ./listeners { Entry, Listeners }
 import ./route { is_distinct, is_route, route_to, shared_size }
-import ./silence { look_up }
+import ./silence { invents_no_mute, look_up, misses_no_mute, route_is_unmuted }
 import ./visits {
   Arrival, has_distinct_listeners, has_no_repeats, is_outermost_first, plan_arrivals, plan_visits,
   was_asked_for, way_down, way_in, way_up,

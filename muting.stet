@@ -34,11 +34,33 @@ fn Router.audible(self, route: [Node]) -> [Node] {
 // Says whether each of these visits' nodes and subjects is silent, as the tree is now. If nothing
 // is muted it's empty, and the tree isn't looked at.
 fn Router.silence_of(self, state: State, visits: [Visit<Node, Listener>]) -> Map<Node, Bool> {
+  claim every visit in visits {
+    every chain: List<Node> {
+      if @leads_to(state, chain, visit.node) or @leads_to(state, chain, visit.subject) {
+        (result.get(chain[chain.size - 1]) == true) == @mutes_any(chain)
+      }
+    }
+  }
+
   var known = Map<Node, Bool>()
   if @muted.is_empty() { return known }
-  for visit in visits {
+  for done, visit in visits {
+    invariant misses_no_mute(known, @muted, node => @parent_of(state, node))
+    invariant invents_no_mute(known, @muted, node => @parent_of(state, node))
+    invariant every seen in visits[..done] { known.has(seen.node) and known.has(seen.subject) }
+
     look_up(edit known, visit.node, @muted, node => @parent_of(state, node))
     look_up(edit known, visit.subject, @muted, node => @parent_of(state, node))
+  }
+
+  prove every chain: List<Node> {
+    if chain.size > 0
+        and is_route(chain, chain[chain.size - 1], node => @parent_of(state, node))
+        and known.get(chain[chain.size - 1]) == false {
+      every node in chain { not @muted.has(node) }
+    }
+  } by {
+    route_is_unmuted(chain, known, @muted, node => @parent_of(state, node))
   }
 
   known
@@ -58,6 +80,14 @@ spec fn Router.spares_silent_nodes(self, visit: Visit<Node, Listener>, route: [N
       every above in 0..=depth { not @is_muted(route[above]) }
     }
   }
+}
+
+spec fn Router.leads_to(self, state: State, chain: [Node], target: Node) -> Bool {
+  is_route(chain, target, node => @parent_of(state, node))
+}
+
+spec fn Router.mutes_any(self, nodes: [Node]) -> Bool {
+  any node in nodes { @is_muted(node) }
 }
 
 spec fn Router.has_same_mutes_but(

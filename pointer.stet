@@ -469,6 +469,19 @@ fn Pointer.send_drag<Node, Event, Listener, State, E>(
     is_next_after(visit, hearers, notify.calls.size) and identical(given, event)
   } except [handle]
 
+  // A holder is passed over exactly when there's a muted node on the route to its node or subject.
+  claim every visit in @holders {
+    every to_node: List<Node> {
+      every to_subject: List<Node> {
+        if (old router).leads_to(old state, to_node, visit.node)
+            and (old router).leads_to(old state, to_subject, visit.subject) {
+          is_silenced(visit, found)
+            == ((old router).mutes_any(to_node) or (old router).mutes_any(to_subject))
+        }
+      }
+    }
+  }
+
   claim if succeeds { notify.calls.size == hearers.size and not result.is_stopped } except [handle]
   claim if succeeds {
     result.is_prevented == any notify returned response { response is :prevent | :stop_and_prevent }
