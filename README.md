@@ -1,5 +1,5 @@
 # eventtree
-A Stet package that routes events down and back up any tree, with delegation, stoppable propagation, preventable defaults, and enters and leaves that stay balanced when handlers remove nodes. A pointer adds presses, drags and clicks.
+A Stet package that routes events down and back up any tree, with delegation, stoppable propagation, preventable defaults, and enters and leaves that stay balanced when handlers remove nodes. A pointer adds presses, drags and clicks, and any node can be muted.
 
 The tree stays in your own state. You bring node ids, an event type and a function that finds a parent. Listeners are plain values, and the handler that you pass to each call says what they do.
 
@@ -55,7 +55,8 @@ demo/main.stet is a longer program, in which fleets intercept orders to their sh
 | `Router.new(parent_of)` | Makes a router. `parent_of` is a named function of your state and a node. |
 | `listen(node, listener, phase)` | Adds a listener for the way up (`:bubble`, the default) or down (`:capture`), and returns its id. |
 | `delegate(node, test, listener, phase)` | The same, on behalf of descendants that pass `test`. It hears an event once, and `visit.subject` is the passing node that's nearest to the target. |
-| `unlisten(id)`, `forget(node)` | Removes one listener, or all of a node's. Forget each node that you remove for good. |
+| `unlisten(id)`, `forget(node)` | Removes one listener, or all of a node's. Forget each node that you remove for good, which also unmutes it. |
+| `mute(node)`, `unmute(node)`, `is_muted(node)` | Mute a node, unmute it, and say whether that node itself is muted. See "Muting" below. |
 | `dispatch(edit state, target, event, handle)` | Routes an event, and returns whether it `is_stopped` and whether it `is_prevented`. |
 | `post(target, event)`, `next_posted()` | Queues a follow-up event, and takes the oldest one. |
 | `Tracker.new(enter, leave)` | Makes a tracker for one hover or focus, which sends these two events of yours. |
@@ -66,9 +67,9 @@ demo/main.stet is a longer program, in which fleets intercept orders to their sh
 
 - **A handler** edits your state in place, and returns only `:proceed`, `:stop`, `:prevent` or `:stop_and_prevent`. After a stop, that node's other listeners for the same phase still hear the event. A handler may use ports, and if it fails, the call passes its failure on, and its edits stay.
 - **A listener's id** is good only for the router that gave it out. `unlisten` doesn't check, so another router's id may remove an unrelated listener.
-- **Changes affect only later events.** The route, its listeners and the results of their tests are fixed when a dispatch or a move begins.
+- **Changes affect only later events.** The route, its listeners, the results of their tests and which nodes are silent are fixed when a dispatch or a move begins.
 - **Follow-ups** wait until you take them, so an event's default runs before them. Loop with `while router.next_posted() is some((target, event)) { … }`, as the demo does.
-- **Enters and leaves** go to a node's own listeners, and to delegated ones above it whose test it passes. They don't bubble, and can't be stopped. A leave goes to exactly the listeners that heard the enter, even if they or the node have been removed.
+- **Enters and leaves** go to a node's own listeners, and to delegated ones above it whose test it passes. They don't bubble, and can't be stopped. A leave goes to exactly the listeners that heard the enter, even if they or the node have been removed, or the node has fallen silent.
 - **A tracker can't be copied,** and nor can a value that holds one, so a program that tries is refused when it's built. You can keep one in a record or a list, and hand it on with the leaves that it owes. A router can be copied.
 - **A tracker that's dropped or overwritten sends no leaves,** so clear it first. A fresh one that you swap into its place is a second tracker, which owes its own leaves. If a handler moves that one, and you then store the first over it, those leaves are lost.
 - **Keep a tracker beside your state, not in it,** since a move needs both at once. To move it from a click's handler, make that handler a closure that calls `focus.move_to`, as tests/tracker.tests does. To move it from its own enter or leave, see "Passing the focus on" below.
@@ -141,12 +142,23 @@ the default for delete goes here
 | `clear(edit state, edit router, handle)` | Cancels, and then sends every leave that's still owed. |
 | `pressed()` | Returns the target of the press that's held, or none. |
 
-- **Holders** hear moves, releases and cancels in the order that they heard the press, and with the same visits, whatever has become of the tree and the listeners. Those events can't be stopped.
+- **Holders** hear moves, releases and cancels in the order that they heard the press, and with the same visits, whatever has become of the tree and the listeners. Those events can't be stopped. A silent holder misses the moves.
 - **A click** goes to the deepest node that's shared, from the root down, by the press's route as it was and the release target's as it is now. There's none if the roots differ, or if the press or the release was prevented.
 - **A call's steps** are the cancels that are owed, the hover, its own event and the click. Each is fixed when it begins, and sees what handlers changed in the earlier ones.
 - **A failure** of the handler counts as heard, fails the call and ends any press without a click. Holders that have had no release or cancel get a cancel at the start of the next call. A target whose parents form a circle is refused with `Cycle`, and changes nothing. A circle that a handler makes fails the step that meets it, as a handler's failure does.
 - **A pointer can't be copied,** and sends nothing if it's dropped or overwritten, so clear it first. Keep it beside your state, like a tracker. Several can share a router, each with its own press.
 - **Cost.** A call looks only at the routes involved and their listeners. It walks the target's route once to refuse a circle, and again for each step that needs the tree.
+
+## Muting
+To grey out a button or a whole panel, call `router.mute(node)`, and later `router.unmute(node)`. A node is *silent* while it or any of its ancestors is muted, as the tree is when an event is sent.
+
+- **Any node can be muted,** even one with no listeners. Muting twice is the same as muting once, and unmuting a node that isn't muted does nothing. These calls and `is_muted` call no handler and don't look at the tree. A handler can make them too, which affects only later events.
+- **A silent node's listeners are passed over** by dispatches, trackers and pointers, whether they're plain or delegated. They keep their ids and their order, and you can still add and remove them.
+- **Nobody hears on a silent node's behalf.** It counts as failing a delegated listener's test, so the subject is the nearest node above it that passes and isn't silent, if there is one.
+- **Other listeners hear events as usual,** with the same target, even if that's silent. Muting neither stops an event nor prevents its default. It doesn't change where a tracker or a pointer is, which node is pressed, where a click lands or which circles are refused. Posted events go by what's muted when you dispatch them.
+- **A leave, release or cancel that's already owed is still sent,** at its usual time. That's all that a silent node ever hears, and it keeps enters and presses balanced. So a button that mutes itself when it's pressed hears its release and its leave, but no move and no click.
+- **Unmuting doesn't replay anything.** A listener that missed an enter gets no leave for it, and one that missed a press isn't a holder. A holder that fell silent hears the moves again.
+- **Cost.** While anything is muted, a dispatch or a hover looks up each node of its route among the muted ones. A drag's move then also walks up from the holders' nodes and subjects, wherever they are now, and asks for each parent once.
 
 ## Passing the focus on
 A handler can't move the tracker that's calling it. Have it note the new target in your state, and move there when the call returns. Here a label passes the focus on to its field:
@@ -182,33 +194,37 @@ fn main() {
 It prints focus menu, blur menu, focus label, blur label, focus field and blur field.
 
 ## What's proved
-These are proved of the calls that you make, whatever your handler does to the tree or the listeners, and even if it fails.
+These are proved of the calls that you make, whatever your handler does to the tree, the listeners or what's muted, and even if it fails.
 
 - **The route** is the target's chain of parents as it was when the call, or a pointer's step, began, from the root down. A target that has such a chain is never refused. A call that's refused calls no handler, and leaves a tracker or a pointer as it was.
 - **A circle of parents** is refused, however long it is and however far from the target. The walk up the tree stops before it has more than twice as many nodes as the circle and the way to it.
-- **A dispatch** gives your event to the route's capture listeners from the root down, and then to its bubble listeners back up, each node's in the order they were added. Nobody else hears it, and nobody hears it twice. They all hear it unless the handler stops or fails.
-- **A delegated listener** has a turn in a dispatch exactly when a node below it on the route passes its test, and its subject is the one nearest to the target. It only hears enters for nodes below it that pass its test.
+- **A dispatch** gives your event to the route's capture listeners from the root down, and then to its bubble listeners back up, each node's in the order they were added, apart from those of silent nodes. Nobody else hears it, and nobody hears it twice. They all hear it unless the handler stops or fails.
+- **A delegated listener** has a turn in a dispatch exactly when a node below it on the route passes its test and isn't silent, and its subject is the one nearest to the target. It only hears enters for nodes below it that pass its test.
 - **A stop** lets that node finish its phase, and lets the event reach no other node or phase. An event counts as stopped exactly when some response was `:stop` or `:stop_and_prevent`, and as prevented exactly when one was `:prevent` or `:stop_and_prevent`.
-- **A tracker's move** sends the leaves that are owed below the nodes that the old and new routes share, newest first, and then the enters of the new route's other nodes, from the outside in. It sends nothing else, and the tracker ends up inside exactly the target's route. If the handler fails, the move may send only the first of those, and the tracker is inside just the shared nodes.
+- **A tracker's move** sends the leaves that are owed below the nodes that the old and new routes share, newest first, and then the enters of the new route's other nodes that aren't silent, from the outside in. It sends nothing else, and the tracker ends up inside exactly the target's route. If the handler fails, the move may send only the first of those, and the tracker is inside just the shared nodes.
 - **A tracker's enters and leaves** alternate for each listener and node, starting with an enter, and each carries the event that you gave the tracker for it. A clear sends every leave that's owed, unless the handler fails, and then the rest stay owed.
-- **A press** is delivered as a dispatch is, and its holders are exactly the listeners that heard it, even if one of them failed. While it's held, a move's event goes to just those, in the same order and with the same visits, and never counts as stopped.
+- **A press** is delivered as a dispatch is, and its holders are exactly the listeners that heard it, even if one of them failed. While it's held, a move's event goes to just those whose node and subject aren't silent, in the same order and with the same visits, and never counts as stopped.
 - **Each holder hears one release or cancel,** in that order and with that visit, or else is still owed a cancel. Nobody else hears one, and none is owed by the time that the next press is dispatched, or a cancel or a clear succeeds.
 - **A click** is dispatched at most once for a press, by the release that ends it, and never if the press was cancelled, or it or its release was prevented. Otherwise a release that succeeds clicks the deepest node that the two routes share, if there is one, and returns that node and the outcome.
 - **A pointer's steps** come in order: the cancels, one move of its tracker to the target, its own event and the click. A call that isn't refused fails only if a step does, and then no press is held. A cancel leaves the hover alone, and neither it nor a clear asks for a route.
 - **A handler's failure** fails the dispatch, or the tracker's or pointer's call, which calls the handler no more.
 - **Adding or removing a listener** does just that, and leaves the others as they were. A new listener's id is one that the router hasn't given out before. A dispatch, or a tracker's move or clear, never calls for a listener to be added or removed, except through your handler.
+- **Silence.** No dispatch, press or enter reaches a listener whose node or subject was silent when it began.
+- **Muting, unmuting or forgetting a node** leaves it muted or unmuted as asked, and every other node as it was. Muting and unmuting leave the listeners, their order and their ids alone. No other call of a router or a tracker calls for a node to be muted or unmuted, except through your handler.
 - **Follow-ups** come out of `next_posted` once each, in the order they were posted. No other call of a router or a tracker adds to the queue or takes from it, except through your handler.
 
 ### Where the proofs stop
 - They're checked with Int for your types, and with the types of the demo and of the scripts in test/. They take your parent function and tests as given, and suppose that those return. They rely on the claims of std and of `sorted`.
 - They see the handler through `notify`, a one-line function in delivery.stet. That it passes the call on, and that nothing goes round it, is only tested.
 - Follow-ups are proved against a record that `post` and `next_posted` keep in the router. A dispatch or a move that put back an earlier copy of the router or its listeners, or rewrote that record, would get past them.
+- Whether a holder is silent for a drag's move is proved if its node and subject each lead up to a root. Where their parents have come to form a circle, it's only tested.
 - A parent function that gives new nodes forever has no circle and no root, and is followed until memory runs out.
 - They're about one tracker or pointer that's used with one router. It's the compiler that refuses a copy of one, and it lets a .tests file make one by writing `copy`.
 
 ### What's only tested
-- tests/model.tests compares random runs with a plain model. Its handlers change the tree and the listeners, post, dispatch and fail. It checks what the handler really hears, that circles are refused, and the whole queue after each step. It also checks that a dispatch or a move keeps what the handler changed and changes nothing else of your state or listeners.
-- Those runs have two pointers and a tracker on one router. That a pointer's enters and leaves stay balanced from one call to the next, that each of its steps sees what the earlier ones changed, and that it leaves the listeners and the queue alone, is only tested, there and in tests/pointer.tests.
+- tests/model.tests compares random runs with a plain model. Its handlers change the tree and the listeners, mute, unmute, post, dispatch and fail. It checks what the handler really hears, that circles are refused, and the whole queue and what's muted after each step. It also checks that a dispatch or a move keeps what the handler changed and changes nothing else of your state or listeners.
+- Those runs have two pointers and a tracker on one router. That a pointer's enters and leaves stay balanced from one call to the next, that each of its steps sees what the earlier ones changed, and that it leaves the listeners, the queue and what's muted alone, is only tested, there and in tests/pointer.tests.
+- tests/muting.tests mutes nodes before and during hovers and drags, and moves holders into and out of muted panels and circles.
 - route.tests and tests/circles.tests try circles of up to 100,000 nodes, as far again from the target.
 - tests/cost.tests counts the calls of the parent function (once for each node of a route that's walked, and never in a cancel or a clear) and of delegation tests, in small and large trees.
 - test/scale.stet runs trees of a million nodes or listeners, and fails if they take more than a minute of processor time. It takes about nine seconds, so it catches work that grows with the tree, but not a small slowdown.
