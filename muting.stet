@@ -45,6 +45,7 @@ fn Router.silence_of(self, state: State, visits: [Visit<Node, Listener>]) -> Map
   var known = Map<Node, Bool>()
   if @muted.is_empty() { return known }
   for done, visit in visits {
+    // Each answer so far is right, so a later walk can stop at it.
     invariant misses_no_mute(known, @muted, node => @parent_of(state, node))
     invariant invents_no_mute(known, @muted, node => @parent_of(state, node))
     invariant every seen in visits[..done] { known.has(seen.node) and known.has(seen.subject) }
