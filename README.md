@@ -197,33 +197,34 @@ It prints focus menu, blur menu, focus label, blur label, focus field and blur f
 These are proved of the calls that you make, whatever your handler does to the tree, the listeners or what's muted, and even if it fails.
 
 - **The route** is the target's chain of parents as it was when the call, or a pointer's step, began, from the root down. A target that has such a chain is never refused. A call that's refused calls no handler, and leaves a tracker or a pointer as it was.
-- **A circle of parents** is refused, however long it is and however far from the target. The walk up the tree stops before it has more than twice as many nodes as the circle and the way to it.
+- **A circle of parents** is refused, however long it is and however far from the target. Finding it takes at most two steps for each node in the circle or on the way to it.
 - **A dispatch** gives your event to the route's capture listeners from the root down, and then to its bubble listeners back up, each node's in the order they were added, apart from those of silent nodes. Nobody else hears it, and nobody hears it twice. They all hear it unless the handler stops or fails.
-- **A delegated listener** has a turn in a dispatch exactly when a node below it on the route passes its test and isn't silent, and its subject is the one nearest to the target. It only hears enters for nodes below it that pass its test.
+- **A delegated listener** has a turn in a dispatch exactly when a node below it on the route passes its test and isn't silent. Its subject is the nearest such node to the target. It only hears enters for nodes below it that pass its test.
 - **A stop** lets that node finish its phase, and lets the event reach no other node or phase. An event counts as stopped exactly when some response was `:stop` or `:stop_and_prevent`, and as prevented exactly when one was `:prevent` or `:stop_and_prevent`.
 - **A tracker's move** sends the leaves that are owed below the nodes that the old and new routes share, newest first, and then the enters of the new route's other nodes that aren't silent, from the outside in. It sends nothing else, and the tracker ends up inside exactly the target's route. If the handler fails, the move may send only the first of those, and the tracker is inside just the shared nodes.
 - **A tracker's enters and leaves** alternate for each listener and node, starting with an enter, and each carries the event that you gave the tracker for it. A clear sends every leave that's owed, unless the handler fails, and then the rest stay owed.
 - **A press** is delivered as a dispatch is, and its holders are exactly the listeners that heard it, even if one of them failed. While it's held, a move's event goes to just those whose node and subject aren't silent, in the same order and with the same visits, and never counts as stopped.
-- **Each holder hears one release or cancel,** in that order and with that visit, or else is still owed a cancel. Nobody else hears one, and none is owed by the time that the next press is dispatched, or a cancel or a clear succeeds.
+- **Each holder hears one release or cancel,** in the order that they heard the press and with the same visit, or else is still owed a cancel. Nobody else hears one, and none is owed by the time that the next press is dispatched, or a cancel or a clear succeeds.
 - **A click** is dispatched at most once for a press, by the release that ends it, and never if the press was cancelled, or it or its release was prevented. Otherwise a release that succeeds clicks the deepest node that the two routes share, if there is one, and returns that node and the outcome.
 - **A pointer's steps** come in order: the cancels, one move of its tracker to the target, its own event and the click. A call that isn't refused fails only if a step does, and then no press is held. A cancel leaves the hover alone, and neither it nor a clear asks for a route.
 - **A handler's failure** fails the dispatch, or the tracker's or pointer's call, which calls the handler no more.
-- **Adding or removing a listener** does just that, and leaves the others as they were. A new listener's id is one that the router hasn't given out before. A dispatch, or a tracker's move or clear, never calls for a listener to be added or removed, except through your handler.
-- **Silence.** No dispatch, press or enter reaches a listener whose node or subject was silent when it began.
-- **Muting, unmuting or forgetting a node** leaves it muted or unmuted as asked, and every other node as it was. Muting and unmuting leave the listeners, their order and their ids alone. No other call of a router or a tracker calls for a node to be muted or unmuted, except through your handler.
-- **Follow-ups** come out of `next_posted` once each, in the order they were posted. No other call of a router or a tracker adds to the queue or takes from it, except through your handler.
+- **Adding or removing a listener** does just that, and leaves the others as they were. A new listener's id is one that the router hasn't given out before.
+- **Silence.** A listener hears no dispatched event, press or enter if its node or subject was silent when that call, or that step of a pointer's call, began. It still hears a leave, release or cancel that it's owed.
+- **Muting, unmuting or forgetting a node** leaves it muted or unmuted as asked, and every other node as it was. Muting and unmuting leave the listeners, their order and their ids alone.
+- **Follow-ups** come out of `next_posted` once each, in the order they were posted.
 
 ### Where the proofs stop
-- They're checked with Int for your types, and with the types of the demo and of the scripts in test/. They take your parent function and tests as given, and suppose that those return. They rely on the claims of std and of `sorted`.
+- During a dispatch, or a tracker's or pointer's call, only your handler changes the listeners, what's muted or the queue of follow-ups, and its changes stay. That's tested, and only partly proved: dispatches and trackers never call `listen`, `mute`, `post` or the like, but a change made some other way could get past the proofs.
+- A pointer's enters and leaves stay balanced as a tracker's do, but from one call to the next that's only tested. So is its `is_inside`, and that each of its steps sees what the earlier ones changed.
+- The proofs are checked with Int for your types, and with the types of the demo and of the scripts in test/. They take your parent function and tests as given, and suppose that those return. They rely on the claims of std and of `sorted`.
 - They see the handler through `notify`, a one-line function in delivery.stet. That it passes the call on, and that nothing goes round it, is only tested.
-- Follow-ups are proved against a record that `post` and `next_posted` keep in the router. A dispatch or a move that put back an earlier copy of the router or its listeners, or rewrote that record, would get past them.
 - Whether a holder is silent for a drag's move is proved if its node and subject each lead up to a root. Where their parents have come to form a circle, it's only tested.
 - A parent function that gives new nodes forever has no circle and no root, and is followed until memory runs out.
-- They're about one tracker or pointer that's used with one router. It's the compiler that refuses a copy of one, and it lets a .tests file make one by writing `copy`.
+- The proofs are about one tracker or pointer that's used with one router. It's the compiler that refuses a copy of one, and it lets a .tests file make one by writing `copy`.
 
 ### What's only tested
 - tests/model.tests compares random runs with a plain model. Its handlers change the tree and the listeners, mute, unmute, post, dispatch and fail. It checks what the handler really hears, that circles are refused, and the whole queue and what's muted after each step. It also checks that a dispatch or a move keeps what the handler changed and changes nothing else of your state or listeners.
-- Those runs have two pointers and a tracker on one router. That a pointer's enters and leaves stay balanced from one call to the next, that each of its steps sees what the earlier ones changed, and that it leaves the listeners, the queue and what's muted alone, is only tested, there and in tests/pointer.tests.
+- Those runs have two pointers and a tracker on one router. tests/pointer.tests tries particular presses, drags, clicks and failures.
 - tests/muting.tests mutes nodes before and during hovers and drags, and moves holders into and out of muted panels and circles.
 - route.tests and tests/circles.tests try circles of up to 100,000 nodes, as far again from the target.
 - tests/cost.tests counts the calls of the parent function (once for each node of a route that's walked, and never in a cancel or a clear) and of delegation tests, in small and large trees.
