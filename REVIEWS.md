@@ -35,3 +35,55 @@ first four, "button" has one listener and is in "panel", which is in "window".
    router's id, but a user may not think of a restored copy as another router.
 6. **A parent function that never reaches a root fills memory quickly.** With `node - 1` as every
    node's parent, one dispatch had used 875 MB when it was stopped, after half a second.
+
+## 2027-01-06, at 33d5cfa
+**No bug found.** The code is the same as in the review above, so this one looked at how programs
+call it, and didn't repeat the random runs.
+
+### What was tried
+- Calling it from a term_ui program, on a pseudo-terminal, and from a web page, which was only
+  checked and not run.
+- Development builds and JavaScript builds, on the cases of test/scale.stet and
+  test/large_values.stet. All gave the right counts. JavaScript has no limit on processor time, so
+  that was taken out, and the first took about two minutes there.
+- Handlers that wait, in 250 tasks at once, with deadlines that fall all through a press, a drag, a
+  release and a click that moves a focus. After a clear, every enter and press was balanced. That
+  program, whose listeners hold ids and `Frozen` values, passed a release and `stet prove deps`.
+- A target and an event that are borrowed from the state which the handler overwrites, and a handler
+  that replaces the whole router and state mid-press. Everyone heard what they should.
+- Using a tracker, a pointer or the outer router from its own handler, changing an id's node, and
+  copying a tracker by `..`, `Map.values` or `Frozen.edit_value`. Each was refused when it was built.
+- Five million rounds of adding, dragging, muting and forgetting a node, which stayed within 13 MB,
+  and a router that had shrunk from a million nodes, which stayed quick.
+- Dispatches nested 100,000 deep. In JavaScript 1,000 worked, and 10,000 ran out of stack.
+
+### For the owner to decide
+Each of these was seen. None breaks a rule, but each could hurt a user.
+1. **A tracker or a pointer doesn't fit Stet's usual terminal program, or a page's state.** SPEC.md
+   names a terminal interface, and the `terminal` starter calls `term_ui.run`. That refuses an app
+   that holds one, since it can't be copied. Keeping it outside the app is refused too, since the
+   view can't change what it captures. `run_without_undo` works, but then a panic ends the program.
+   A page's `var` can't hold one either. A router alone is accepted in both. The owner gave up
+   copying "for undo", and may not have known of this cost. README.md doesn't mention it.
+2. **A new node that reuses an id gets the old one's click.** Press "row 2", remove it and forget it.
+   Add a new "row 2" under the same parent, with a new listener, and release over it. That listener
+   hears a click, with no enter, press or release. So where ids are positions, a list that refreshes
+   mid-press could delete a row that was never pressed.
+3. **A click on a muted button still runs its default.** Mute "label", and press and release it. The
+   release returns a click on "label" that isn't prevented, as the ticket asks, so code like
+   README.md's carries out the default. No call says whether a node is silent, so for a muted panel
+   the caller has to walk up the tree with `is_muted`.
+4. **Muting any node makes a drag ask for a removed node's parent.** Use a parent function that
+   panics on an unknown id. Press "row 2", remove it, forget it, and move over "list". That works,
+   but if an unrelated node is muted, the same move panics. The comment on `Router.new` says to
+   return none for a node that's in no tree. README.md doesn't.
+5. **`Cycle` can't be caught by name around a handler that dispatches or moves a focus.** Take
+   README.md's closure that calls `focus.move_to`, and follow the dispatch with `catch Cycle(e)`, or
+   with a `catch e` that prints e. It doesn't build, and the error's first advice is to change the
+   package's own signature. `catch _` works, but swallows the handler's other failures too.
+6. **A large listener is copied even for an event that's stopped before it.** With an 8 MB list as
+   the root's listener, 10,000 dispatches that were stopped at the target took 6.6 seconds. README.md
+   only says that it's copied "for each event that it hears", though it does advise `Frozen`.
+7. **Nested delegation costs a tracker memory as well as time.** With a delegated listener that
+   passes everything on each of 4,000 nested nodes, one move took 1.2 GB, for eight million enters.
+   At 1,000 nodes it took 84 MB.
