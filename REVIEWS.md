@@ -87,3 +87,67 @@ Each of these was seen. None breaks a rule, but each could hurt a user.
 7. **Nested delegation costs a tracker memory as well as time.** With a delegated listener that
    passes everything on each of 4,000 nested nodes, one move took 1.2 GB, for eight million enters.
    At 1,000 nodes it took 84 MB.
+
+## 2027-01-07, at 771501c
+**One bug found.** The code is the same as in both reviews above. This one looked at whether a program
+can be released with its own types, and at what those types do to answers and times.
+
+### The bug
+**A program can't be released if it uses a tracker or a pointer, and its listener is a function or a
+record with a function in it.** In a fresh `tool` project, after `stet add`, make this src/main.stet:
+
+```stet
+import local/eventtree { Response, Router, Tracker, Visit }
+
+data Tip { text: fn(Int) -> Text }
+type Events = Router<(), Int, Text, Tip>
+
+fn row_tip(node: Int) -> Text { "row {node}" }
+fn parent_of(_state: (), _node: Int) -> Int? { none }
+
+fn handle(edit _state: (), edit _router: Events, event: Text, visit: Visit<Int, Tip>) -> Response {
+  Console.print("{event} {visit.listener.text(visit.node)}")
+  :proceed
+}
+
+fn main() {
+  var state = (), router = Events.new(parent_of)
+  var hover = Tracker<Int, Text, Tip>.new("show", "hide")
+  router.listen(1, Tip { text: row_tip })
+  hover.move_to(edit state, edit router, 1, handle)
+  hover.clear(edit state, edit router, handle)
+}
+```
+
+- **The right answer** is that `stet release` passes. The program has no claim and no `must` line. The
+  package's signatures accept this listener, README.md doesn't rule it out, and Stet's guide advises
+  a stored named function for a formatter.
+- **What it did.** `stet check` and `stet build` pass, and the program prints "show row 1" and
+  "hide row 1". So a user may learn of this only when they ship. `stet release` works for 81 seconds,
+  releases nothing, and ends with this. `stet prove` fails on the same claim, even with `--thorough`.
+
+  ```text
+  release: FAILED: the claim at deps/local.eventtree/visits.stet:295 isn't proved.
+  ```
+- **These fail in the same way:** README.md's drag and its focus program with such a record as the
+  listener, the drag with a bare `fn(Text) -> Text`, a pointer with the record in a `Frozen`, and a
+  pointer whose nodes are Ints, Texts, tuples or records.
+- **These are released:** the same kind of listener in a program that only dispatches, a function
+  in the state, and a function in a variant's case, as in `type Tip = plain | custom(fn(Int) -> Text)`.
+- One other release failed, on the step at visits.stet:130, where the search reached its limit. It
+  had `()` as its node, event and listener, which no real user would. So other types may fail too.
+
+### What else was tried
+- Releases of README.md's three programs, and of a drag with 25 other pairs of node and listener
+  types that hold no function. All passed, in under 45 seconds each. `must only panic explicitly`
+  passes too. `must not panic` is refused at `listen`, as README.md's last line would suggest.
+- The same 200 random runs of 400 steps with 16 kinds of node and value, such as `()`, `Bool?`,
+  recursive variants, Boxes and large arrays. Every visit, outcome and position was the same as with Ints.
+- A million nodes whose ids are nearly alike: points on a grid or a diagonal, long texts that differ
+  in the middle, and lists of bits. Ten times as many took at most 22 times as long.
+- Adding and removing listeners, mutes and follow-ups at 75 sizes around those where a table might
+  grow. The slowest took about five times as long as the quickest. `pressed` and `target` cost the
+  same at any depth.
+- 30 more ways to copy a pointer, through lists, maps, tuples, closures and tasks. Each was refused.
+- A Python library that keeps a router and a pointer in a handle. Presses and leaves were balanced. A
+  callback that raises an error closes the handle, as with any Stet library, so its leaves are lost.
