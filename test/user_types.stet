@@ -1,9 +1,8 @@
-// Makes every call of the package with several kinds of node, event and listener. `stet prove`
-// proves the package's claims for each kind, as a user's release does for theirs, so a proof that
-// only suits some types is found here.
+// Makes every call of the package with several kinds of state, node, event and listener.
+// `stet prove` proves the package's claims for each, as a user's release does for theirs, so a
+// proof that only suits some types is found here.
 import eventtree { Pointer, Response, Router, Tracker, Visit }
 
-data Tally { heard: Int = 0 }
 data WrongCount { heard: Int }
 
 data Cell { row: Int, column: Int }
@@ -12,57 +11,54 @@ data Style { tip: Frozen<Tip>, scale: F64, colors: Map<Text, u8> }
 type Input = key(Char) | wheel(F64) | command(fn(Int) -> Text)
 
 fn row_tip(row: Int) -> Text { "row {row}" }
-fn no_parent<Node>(_tally: Tally, _node: Node) -> Node? { none }
-fn is_any<Node>(_tally: Tally, _node: Node) -> Bool { true }
+fn no_parent<State, Node>(_state: State, _node: Node) -> Node? { none }
+fn is_any<State, Node>(_state: State, _node: Node) -> Bool { true }
 
-fn count<Node: Key + Copy + Owned, Event: Owned, Listener: Copy + Owned>(
-  edit tally: Tally,
-  edit _router: Router<Tally, Node, Event, Listener>,
-  _event: Event,
-  _visit: Visit<Node, Listener>,
+// Posts each event that's heard, so that it can be counted whatever the state is.
+fn repost<State, Node: Key + Copy + Owned, Event: Copy + Owned, Listener: Copy + Owned>(
+  edit _state: State,
+  edit router: Router<State, Node, Event, Listener>,
+  event: Event,
+  visit: Visit<Node, Listener>,
 ) -> Response {
-  tally.heard += 1
+  router.post(visit.node, event)
   :proceed
 }
 
-fn exercise<Node: Key + Copy + Owned, Event: Copy + Owned, Listener: Copy + Owned>(
+fn exercise<State, Node: Key + Copy + Owned, Event: Copy + Owned, Listener: Copy + Owned>(
+  take state: State,
   node: Node,
   event: Event,
   listener: Listener,
 ) {
-  var tally = Tally {}, router = Router<Tally, Node, Event, Listener>.new(no_parent)
+  var router = Router<State, Node, Event, Listener>.new(no_parent)
   router.unlisten(router.delegate(node, is_any, listener))
   router.mute(node)
   router.forget(node)
   router.listen(node, listener)
-  router.post(node, event)
-  while router.next_posted() is some((target, posted)) {
-    _ = router.dispatch(edit tally, target, posted, count)
-  }
+  _ = router.dispatch(edit state, node, event, repost)
 
   var focus = Tracker<Node, Event, Listener>.new(event, event)
-  focus.move_to(edit tally, edit router, node, count)
-  focus.clear(edit tally, edit router, count)
+  focus.move_to(edit state, edit router, node, repost)
+  focus.clear(edit state, edit router, repost)
 
   var mouse = Pointer<Node, Event, Listener>.new(event, event, event)
-  _ = mouse.press(edit tally, edit router, node, event, count)
-  _ = mouse.move_to(edit tally, edit router, node, event, count)
-  _ = mouse.release(edit tally, edit router, node, event, event, count)
-  mouse.clear(edit tally, edit router, count)
+  _ = mouse.press(edit state, edit router, node, event, repost)
+  _ = mouse.move_to(edit state, edit router, node, event, repost)
+  _ = mouse.release(edit state, edit router, node, event, event, repost)
+  mouse.clear(edit state, edit router, repost)
 
   // That's one dispatch, the tracker's enter and leave, and the pointer's six events.
-  if tally.heard != 9 { fail WrongCount { heard: tally.heard } }
+  var heard = 0
+  while router.next_posted() is not none { heard += 1 }
+  if heard != 9 { fail WrongCount { heard } }
 }
 
 fn main() {
   tip = Tip { text: row_tip }
-  exercise<Int, Text, Tip>(1, "event", tip)
-  exercise<Text, Int, fn(Int) -> Text>("node", 1, row_tip)
-  exercise<Cell, Input, Style>(Cell { row: 1, column: 1 }, :command(row_tip), Style {
-    tip: Frozen.of(tip),
-    scale: 1.0,
-    colors: Map(),
-  })
-
-  exercise((), (), ())
+  style = Style { tip: Frozen.of(tip), scale: 1.0, colors: Map() }
+  exercise<(), Int, Text, Tip>((), 1, "event", tip)
+  exercise<Int, Text, Int, fn(Int) -> Text>(0, "node", 1, row_tip)
+  exercise<Tip, Cell, Input, Style>(tip, Cell { row: 1, column: 1 }, :command(row_tip), style)
+  exercise((), (), (), ())
 }
