@@ -487,7 +487,9 @@ fn Pointer.send_drag<Node, Event, Listener, State, E>(
     result.is_prevented == any notify returned response { response is :prevent | :stop_and_prevent }
   } except [handle]
 
-  known = router.silence_of(state, @holders)
+  // This borrows. Without its own name, a state of () isn't proved to be the same as `old state`.
+  before = state
+  known = router.silence_of(before, @holders)
   var outcome = Outcome {}
   for visit in reverse @holders {
     if is_silenced(visit, known) { continue }

@@ -125,37 +125,16 @@ pub fn plan_arrivals<State, Node: Key + Copy + Owned, Listener: Copy + Owned>(
 
   // The delegated listeners above `node`. Looking them up afresh would take depth squared steps.
   var above = List<read Entry<State, Node, Listener>>()
-  for depth, node in route {
+  for depth in 0..route.size {
     invariant identical(above, delegates(listeners, route, depth))
     invariant identical(arrivals, way_in(listeners, state, route, kept, depth))
-    invariant every arrival in arrivals {
-      kept <= arrival.depth < depth and arrival.visit.subject == route[arrival.depth]
-    }
 
-    invariant is_outermost_first(arrivals)
-    invariant if is_distinct(route) { has_no_repeats(arrivals) and has_distinct_ids(above) }
-    invariant if is_distinct(route) {
-      every entry in above {
-        every lower in depth..route.size { entry.id.node != route[lower] }
-      }
-    }
-
+    // If the loop gave the node, this couldn't be proved for a Node that has only one value.
+    node = route[depth]
     if depth >= kept {
-      hearers = above.filter(entry => passes(entry, state, node))
-        + listeners.select(node, entry => entry.test is none)
-      spec passed = delegates(listeners, route, depth)
-        .filter(entry => entry.test is some(test) and test(state, node))
-      spec plain = listeners.on(node).filter(entry => entry.test is none)
-      prove identical(above.filter(entry => passes(entry, state, node)), passed)
-      prove identical(hearers, passed + plain)
-      prove if is_distinct(route) { has_distinct_ids(passed) and has_distinct_ids(plain) }
-      prove if is_distinct(route) {
-        every entry in passed { entry.id.node != node }
-      }
-
-      prove every entry in plain { entry.id.node == node }
-      prove if is_distinct(route) { has_distinct_ids(passed + plain) }
-      arrivals.append(hearers.map(entry => Arrival { depth, visit: visit_for(entry, node, node) }))
+      plain = listeners.select(node, entry => entry.test is none)
+      add_arrivals(edit arrivals, above, state, depth, node)
+      add_arrivals(edit arrivals, plain, state, depth, node)
     }
 
     above.append(listeners.select(node, entry => entry.test is not none))
@@ -164,12 +143,24 @@ pub fn plan_arrivals<State, Node: Key + Copy + Owned, Listener: Copy + Owned>(
   arrivals
 }
 
-fn passes<State, Node: Key + Copy + Owned, Listener: Copy + Owned>(
-  entry: Entry<State, Node, Listener>,
+// Adds an arrival at a node for each of these listeners, unless it has a test that the node fails.
+// Don't use `map` here or in `arrivals_at`, since its claims can't be proved of an Arrival whose
+// listener holds a function, and a user's release needs them.
+fn add_arrivals<State, Node: Key + Copy + Owned, Listener: Copy + Owned>(
+  edit arrivals: List<Arrival<Node, Listener>>,
+  entries: [read Entry<State, Node, Listener>],
   state: State,
+  depth: Size,
   node: Node,
-) -> Bool {
-  entry.test is some(test) and test(state, node)
+) {
+  claim identical(arrivals, old arrivals + arrivals_at(entries, state, depth, node))
+
+  for done, entry in entries {
+    invariant identical(arrivals, old arrivals + arrivals_at(entries[..done], state, depth, node))
+
+    if entry.test is some(test) and not test(state, node) { continue }
+    arrivals.push(Arrival { depth, visit: visit_for(entry, node, node) })
+  }
 }
 
 fn visit_for<State, Node: Key + Copy + Owned, Listener: Copy + Owned>(
@@ -292,25 +283,56 @@ pub spec fn way_in<State, Node: Key + Copy + Owned, Listener: Copy + Owned>(
   kept: Size,
   count: Int,
 ) -> [Arrival<Node, Listener>] {
+  claim every arrival in result {
+    kept <= arrival.depth < min(count, route.size) and arrival.visit.subject == route[arrival.depth]
+  }
+
   claim every arrival in result { was_asked_for(arrival.visit, listeners, state, route) }
+  claim if is_distinct(route) { has_no_repeats(result) }
+  claim is_outermost_first(result)
 
   if not kept < count <= route.size { return [] }
   depth = count - 1
   subject = route[depth]
-  passed = delegates(listeners, route, depth)
-    .filter(entry => entry.test is some(test) and test(state, subject))
   plain = listeners.on(subject).filter(entry => entry.test is none)
-  way_in(listeners, state, route, kept, depth) + (passed + plain).map(entry => Arrival {
-    depth,
-    visit: Visit {
-      listener: entry.listener,
-      id: entry.id,
-      phase: entry.phase,
-      node: entry.id.node,
-      subject,
-      target: subject,
-    },
-  })
+  way_in(listeners, state, route, kept, depth)
+    + arrivals_at(delegates(listeners, route, depth), state, depth, subject)
+    + arrivals_at(plain, state, depth, subject)
+}
+
+// An arrival at `subject` for each of these listeners that's plain, or whose test it passes.
+spec fn arrivals_at<State, Node: Key + Copy + Owned, Listener: Copy + Owned>(
+  entries: [Entry<State, Node, Listener>],
+  state: State,
+  depth: Size,
+  subject: Node,
+) -> [Arrival<Node, Listener>] {
+  claim every arrival in result {
+    arrival.depth == depth and arrival.visit.subject == subject and any entry in entries {
+      arrival.visit.id == entry.id
+        and arrival.visit.node == entry.id.node
+        and arrival.visit.phase == entry.phase
+        and identical(arrival.visit.listener, entry.listener)
+        and if entry.test is some(test) { test(state, subject) }
+    }
+  }
+
+  claim if has_distinct_ids(entries) { has_no_repeats(result) }
+
+  if entries.size == 0 { return [] }
+  earlier = arrivals_at(entries[..entries.size - 1], state, depth, subject)
+  entry = entries[entries.size - 1]
+  if entry.test is some(test) and not test(state, subject) { return earlier }
+  visit = Visit {
+    listener: entry.listener,
+    id: entry.id,
+    phase: entry.phase,
+    node: entry.id.node,
+    subject,
+    target: subject,
+  }
+
+  earlier + [Arrival { depth, visit }]
 }
 
 // The delegated listeners of the outermost `count` nodes, from the root down.
@@ -324,6 +346,9 @@ spec fn delegates<State, Node: Key + Copy + Owned, Listener: Copy + Owned>(
       any own in listeners.on(route[depth]) { identical(own, entry) }
     }
   }
+
+  claim every entry in result { entry.test is not none }
+  claim if is_distinct(route) { has_distinct_ids(result) }
 
   if not 0 < count <= route.size { return [] }
   delegates(listeners, route, count - 1)
