@@ -1,7 +1,8 @@
 import eventtree { Cycle, ListenerId, Outcome, Pointer, Response, Router, Tracker, Visit }
 
 // What a listener does when it hears an event, besides noting it.
-type Reaction = mute(Text) | unmute(Text)
+type Reaction = mute(Text) | unmute(Text) | refuse
+data Refused {}
 
 // Reactions are keyed by what's heard, such as "press W".
 data Screen {
@@ -40,6 +41,7 @@ fn handle(
   match reaction {
     :mute(node) => router.mute(node)
     :unmute(node) => router.unmute(node)
+    :refuse => fail Refused {}
   }
 
   :proceed
@@ -279,4 +281,58 @@ test "who hears a drag's move is fixed after its hover, and before the first hol
   app.screen.reactions["move W"] = :mute("list")
   expect app.move("icon") == "leave L, move W, move R1"
   expect app.move("icon") == "move W"
+}
+
+test "a node that was silent when it was entered gets its enters once, at a later move" {
+  var app = new_app()
+  app.router.mute("list")
+  app.router.mute("label")
+  expect app.track("label") == "enter W"
+  app.router.unmute("list")
+  expect app.news() == "" and app.track("label") == "enter R1"
+  app.router.unmute("label")
+  expect app.track("label") == "enter L"
+  expect app.track("label") == ""
+  app.router.mute("row 1")
+  expect app.track("label") == ""
+  app.router.unmute("row 1")
+  expect app.track("label") == ""
+  expect app.clear() == "leave L, leave R1, leave W"
+}
+
+test "late enters come with a new target's, but only for nodes that are still on the route" {
+  var app = new_app()
+  app.router.mute("list")
+  expect app.track("row 1") == "enter W"
+  app.router.unmute("list")
+  expect app.track("label") == "enter R1, enter L"
+  expect app.clear() == "leave L, leave R1, leave W"
+  app.router.mute("row 1")
+  expect app.track("label") == "enter W"
+  app.router.unmute("row 1")
+  expect app.track("row 2") == "enter R2"
+}
+
+test "a late enter that fails leaves the tracker above that node" {
+  var app = new_app()
+  app.router.mute("row 1")
+  expect app.track("label") == "enter W"
+  app.router.unmute("row 1")
+  app.screen.reactions["enter R1"] = :refuse
+  expect app.track("label") fails Refused {}
+  expect app.news() == "enter R1" and app.tracker.target() == "list"
+  app.screen.reactions.clear()
+  expect app.track("label") == "leave R1, enter R1, enter L"
+  expect app.clear() == "leave L, leave R1, leave W"
+}
+
+test "a pointer's hover sends late enters, to the listeners as they are now" {
+  var app = new_app()
+  app.router.mute("thumb")
+  expect app.move("thumb") == "enter W, move W"
+  app.router.unlisten(app.thumb_id)
+  app.router.listen("thumb", "N")
+  app.router.unmute("thumb")
+  expect app.move("thumb") == "enter N, move W, move N"
+  expect app.clear() == "leave N, leave W"
 }
