@@ -94,7 +94,8 @@ fn World.apply(edit self, change: Change) {
 
 // The model
 
-data Hover { inside: List<Node> = [], entered: List<Heard> = [] }
+// The `missed` nodes were silent when they were entered, and have had no enters since.
+data Hover { inside: List<Node> = [], missed: List<Node> = [], entered: List<Heard> = [] }
 
 // It has a route while a press is held.
 data Button { route: List<Node>? = none, is_prevented: Bool = false, holders: List<Heard> = [] }
@@ -176,6 +177,11 @@ fn Model.follow(edit self, who: Who, route: [Node]) -> Ending {
     _ = @hovers[who].inside.pop()
   }
 
+  edit hover = @hovers[who]
+  late = hover.inside.find_where(node => hover.missed.has(node) and not before.is_silent(node))
+  if late is some(depth) { hover.inside.truncate(depth) }
+  hover.missed = hover.missed.filter(node => hover.inside.has(node))
+
   for heard in @hovers[who].entered
       .filter(heard => not @hovers[who].inside.has(heard.subject))
       .reversed() {
@@ -210,6 +216,7 @@ fn Model.follow(edit self, who: Who, route: [Node]) -> Ending {
     }
   }
 
+  @hovers[who].missed += route[@hovers[who].inside.size..].filter(node => before.is_silent(node))
   @hovers[who].inside = copy route
   :done(Outcome {})
 }
@@ -606,4 +613,40 @@ test "a press ends once for each listener that heard it, and clicks at most once
   real.clear_all()
   audit.check(:clear, real.state.world, start)
   expect audit.waiting.is_empty()
+}
+
+// Below, each node keeps one listener that does nothing, while nodes are moved, muted and unmuted.
+
+fn with_a_listener_on_each_node() -> Real {
+  var real = Real {}
+  for node in 0..node_count { _ = real.step(:listen(plain_rule(node))) }
+  real
+}
+
+fn steps_that_keep_listeners(seed: u64) -> List<Step> {
+  any_steps(seed, has_pointers: true, has_mutes: true)
+    .filter(step => step is not :listen(_) | :change(:remove(_) | :unlisten(_) | :add(_)))
+}
+
+fn World.is_entered(self, who: Who, node: Node) -> Bool {
+  enters = @heard.count(heard => heard.node == node and heard.event == :sent(who, :enter))
+  enters > @heard.count(heard => heard.node == node and heard.event == :sent(who, :leave))
+}
+
+test "after a move, each node that it's inside has heard an enter, or else is silent" (seed: u64) {
+  var real = with_a_listener_on_each_node()
+  for step in steps_that_keep_listeners(seed) {
+    if real.step(step) is :cycle { continue }
+    world = real.state.world
+    for node in 0..node_count {
+      if world.is_silent(node) { continue }
+      match step {
+        :point(_) => expect world.is_entered(tracker_id, node) == real.tracker.is_inside(node)
+        :use_pointer(who, :move(_) | :press(_) | :release(_)) => {
+          expect world.is_entered(who, node) == real.pointers[who].is_inside(node)
+        }
+        else => {}
+      }
+    }
+  }
 }
