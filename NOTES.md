@@ -13,7 +13,8 @@
 3. Stopping an event never prevents its default, and preventing the default never stops it.
 4. An ancestor that listens on behalf of descendants only hears about ones that pass its test. For a
    leave, or a holder's move, release or cancel, that's the answer at the enter or the press.
-5. I never hear two enters or two leaves in a row for a node, nor a leave first.
+5. I never hear two enters or two leaves in a row for a node, nor a leave first, however I mute and
+   unmute.
 6. Once a pointer or focus is cleared, I've had a leave for every enter, even for removed nodes.
 7. An event costs no more because the rest of the tree is large or has many listeners.
 8. A posted event waits until I take it, and I take each once, oldest first.
@@ -41,7 +42,8 @@
   then left and entered again. One that stays on the route isn't, even if a test's answer has changed.
 - A handler's call that fails counts as delivered. After a failed move, the tracker is at the last
   node that both routes share, and its next move or clear first sends the leaves owed below that.
-  After a failed clear it has no target, but still owes the leaves that it didn't send.
+  A node whose late enters that move was to send doesn't count as shared. After a failed clear it
+  has no target, but still owes the leaves that it didn't send.
 - A press's route is the one that it was dispatched along, after its call's cancels and hover.
 - Of a pointer's steps, only the hover, a dispatch and a click refuse a circle. So one that a
   handler makes doesn't fail a move or a release to the holders, or a click that was prevented.

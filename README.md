@@ -155,9 +155,10 @@ To grey out a button or a whole panel, call `router.mute(node)`, and later `rout
 - **Any node can be muted,** even one with no listeners. Muting twice is the same as muting once, and unmuting a node that isn't muted does nothing. These calls and `is_muted` call no handler and don't look at the tree. A handler can make them too, which affects only later events.
 - **A silent node's listeners are passed over** by dispatches, trackers and pointers, whether they're plain or delegated. They keep their ids and their order, and you can still add and remove them.
 - **Nobody hears on a silent node's behalf.** It counts as failing a delegated listener's test, so the subject is the nearest node above it that passes and isn't silent, if there is one.
-- **Other listeners hear events as usual,** with the same target, even if that's silent. Muting neither stops an event nor prevents its default. It doesn't change where a tracker or a pointer is, which node is pressed, where a click lands or which circles are refused. Posted events go by what's muted when you dispatch them.
+- **Other listeners hear events as usual,** with the same target, even if that's silent. Muting neither stops an event nor prevents its default. It doesn't change where a tracker or a pointer is after a call that succeeds, which node is pressed, where a click lands or which circles are refused. Posted events go by what's muted when you dispatch them.
 - **A leave, release or cancel that's already owed is still sent,** at its usual time. That's all that a silent node ever hears, and it keeps enters and presses balanced. So a button that mutes itself when it's pressed hears its release and its leave, but no move and no click.
-- **Unmuting doesn't replay anything.** A listener that missed an enter gets no leave for it, and one that missed a press isn't a holder. A holder that fell silent hears the moves again.
+- **A node that was silent when it was entered gets its enters late,** at the first later move that has it on the route and finds it no longer silent, even if the target is the same. That move treats it as a new node. So after you unmute a field that has the focus, move the focus to it again. If it's left before then, it hears neither an enter nor a leave. A node that has had its enters gets no more for being muted and unmuted.
+- **Nothing else is replayed.** A listener that missed a press isn't a holder. A holder that fell silent hears the moves again once it's unmuted.
 - **Cost.** While anything is muted, a dispatch or a hover looks up each node of its route among the muted ones. A drag's move then also walks up from the holders' nodes and subjects, wherever they are now, and asks for each parent once.
 
 ## Passing the focus on
@@ -201,7 +202,7 @@ These are proved of the calls that you make, whatever your handler does to the t
 - **A dispatch** gives your event to the route's capture listeners from the root down, and then to its bubble listeners back up, each node's in the order they were added, apart from those of silent nodes. Nobody else hears it, and nobody hears it twice. They all hear it unless the handler stops or fails.
 - **A delegated listener** has a turn in a dispatch exactly when a node below it on the route passes its test and isn't silent. Its subject is the nearest such node to the target. It only hears enters for nodes below it that pass its test.
 - **A stop** lets that node finish its phase, and lets the event reach no other node or phase. An event counts as stopped exactly when some response was `:stop` or `:stop_and_prevent`, and as prevented exactly when one was `:prevent` or `:stop_and_prevent`.
-- **A tracker's move** sends the leaves that are owed below the nodes that the old and new routes share, newest first, and then the enters of the new route's other nodes that aren't silent, from the outside in. It sends nothing else, and the tracker ends up inside exactly the target's route. If the handler fails, the move may send only the first of those, and the tracker is inside just the shared nodes.
+- **A tracker's move** sends the leaves that are owed below the nodes that the old and new routes share, newest first, and then the enters of the new route's other nodes that aren't silent, from the outside in. A node that has missed its enters by being silent doesn't count as shared, and one that has had them still does, whatever is muted. The move sends nothing else, and the tracker ends up inside exactly the target's route. If the handler fails, the move may send only the first of those, and the tracker is inside just the shared nodes.
 - **A tracker's enters and leaves** alternate for each listener and node, starting with an enter, and each carries the event that you gave the tracker for it. A clear sends every leave that's owed, unless the handler fails, and then the rest stay owed.
 - **A press** is delivered as a dispatch is, and its holders are exactly the listeners that heard it, even if one of them failed. While it's held, a move's event goes to just those whose node and subject aren't silent, in the same order and with the same visits, and never counts as stopped.
 - **Each holder hears one release or cancel,** in the order that they heard the press and with the same visit, or else is still owed a cancel. Nobody else hears one, and none is owed by the time that the next press is dispatched, or a cancel or a clear succeeds.

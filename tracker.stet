@@ -9,18 +9,22 @@ part of eventtree
 // An enter goes to the node's own listeners, and to each delegated listener above it whose test the
 // node passes, or to nobody if the node is silent. The node's leave goes to exactly those, even if
 // the node has been muted, or it or the listener removed, by then. Neither event bubbles, and the
-// handler's response to them is ignored.
+// handler's response to them is ignored. A node that was silent when it was entered gets its enters
+// at the first later move that has it on the route and finds it no longer silent.
 pub unique type Tracker<Node: Key + Copy + Owned, Event: Owned, Listener: Copy + Owned> {
   enter: Event,
   leave: Event,
   inside: List<Node> = [],  // From the root down, as the tree was when they were entered.
+  announced: Size = 0,  // How many of those have had their enters. The rest were silent.
   owed: List<Arrival<Node, Listener>> = [],  // The enters that have had no leave, oldest first.
-}
+} where announced <= inside.size
   // No listener has had two enters for a node without a leave between them.
   claim has_no_repeats(@owed)
   claim is_outermost_first(@owed)
   claim every arrival in @owed {
-    if arrival.depth < @inside.size { arrival.visit.subject == @inside[arrival.depth] }
+    if arrival.depth < @inside.size {
+      arrival.depth < @announced and arrival.visit.subject == @inside[arrival.depth]
+    }
   }
   claim every pub method {
     identical(@enter, old @enter) and identical(@leave, old @leave)
@@ -41,8 +45,9 @@ pub fn Tracker.target(self) -> Node? { @inside.last() }
 pub fn Tracker.is_inside(self, node: Node) -> Bool { @inside.has(node) }
 
 // Leaves the nodes that aren't on the target's route, innermost first, and then enters the new
-// ones, outermost first. A node that has been moved is left and entered again. All of that is fixed
-// before the first call of `handle`, so after changing the tree, move again to catch up.
+// ones, outermost first. A node that has been moved is left and entered again, and one that missed
+// its enters by being silent counts as new. All of that is fixed before the first call of `handle`,
+// so after changing the tree or unmuting a node, move again to catch up.
 //
 // A call that fails still counts as delivered. The tracker then stays at the last node that the two
 // routes share, and its next move or clear begins with the leaves that are owed below that.
@@ -56,7 +61,7 @@ pub fn Tracker.move_to<Node, Event, Listener, State, E>(
   // These come from the tree and the listeners as they were, whatever the handler does to them. The
   // route is empty if the parents form a circle.
   spec route = (old router).route(old state, target) catch _ { [] }
-  spec shared = shared_size(old @inside, route)
+  spec shared = shared_size((old @inside)[..old @announced], route)
   spec leaves = (old @owed).count(arrival => arrival.depth >= shared)
   spec audible = (old router).audible(route)
   spec enters = way_in(old router.listeners, old state, audible, shared, audible.size)
@@ -69,7 +74,10 @@ pub fn Tracker.move_to<Node, Event, Listener, State, E>(
     @inside == route and every node: Node { @is_inside(node) == route.has(node) }
   }
 
-  claim if fails and not route.is_empty() { @inside == route[..shared] }
+  // A node has had its enters if it already had them, or isn't silent. Muting takes none back.
+  claim if succeeds { @announced == max(shared, audible.size) }
+
+  claim if fails and not route.is_empty() { @inside == route[..shared] and @announced == shared }
   claim if route.is_empty() {
     identical(self, old self)
       and Tracker.send_leave never called
@@ -158,8 +166,10 @@ pub fn Tracker.move_to<Node, Event, Listener, State, E>(
   claim never uses Router.unmute except [handle]
 
   nodes = router.route(state, target)
-  kept = shared_size(@inside, nodes)
-  arrivals = plan_arrivals(router.listeners, state, router.audible(nodes), kept)
+  kept = shared_size(@inside[..@announced], nodes)
+  audible_nodes = router.audible(nodes)
+  arrivals = plan_arrivals(router.listeners, state, audible_nodes, kept)
+  announced = max(kept, audible_nodes.size)
   @leave_below(kept, edit state, edit router, handle)
 
   // The proof passes without these steps, but takes much longer.
@@ -175,6 +185,7 @@ pub fn Tracker.move_to<Node, Event, Listener, State, E>(
   }
 
   @inside = nodes
+  @announced = announced
 }
 
 // Delivers every leave that's still owed, innermost first, without looking at the tree. If the
@@ -226,7 +237,7 @@ fn Tracker.leave_below<Node, Event, Listener, State, E>(
 ) fails E {
   spec leaves = (old @owed).count(arrival => arrival.depth >= kept)
 
-  claim @inside == (old @inside).first_items(kept)
+  claim @inside == (old @inside).first_items(kept) and @announced == min(old @announced, kept)
   claim @owed.size <= old @owed.size and identical(@owed, (old @owed)[..@owed.size])
   claim if succeeds {
     every arrival in @owed { arrival.depth < kept }
@@ -243,6 +254,7 @@ fn Tracker.leave_below<Node, Event, Listener, State, E>(
     (old self).is_owed_after(Tracker.send_leave.calls.size, visit)
   } except [handle]
 
+  @announced = min(@announced, kept)
   @inside.truncate(kept)
   while @owed.last() is some(last) and last.depth >= kept {
     // This comes first, so that the leave isn't repeated if the handler fails.

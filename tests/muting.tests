@@ -220,14 +220,14 @@ test "a holder that falls silent still hears its release or cancel, but no click
   expect app.clear() == "cancel W, cancel T, leave T, leave W"
 }
 
-test "a node that's unmuted hears no end of an enter or a press that it missed" {
+test "a node that's unmuted hears its enter late, but no end of a press that it missed" {
   var app = new_app()
   app.router.mute("thumb")
   expect app.press("thumb") == "enter W, press W"
   app.router.unmute("thumb")
-  expect app.move("thumb") == "move W"
+  expect app.move("thumb") == "enter T, move W"
   expect app.release("thumb") == "release W, click W, click T"
-  expect app.clear() == "leave W"
+  expect app.clear() == "leave T, leave W"
 }
 
 test "a mute during the hover changes the press, and not the hover's other enters" {
