@@ -1,7 +1,7 @@
 import eventtree { Cycle, ListenerId, Outcome, Pointer, Response, Router, Tracker, Visit }
 
 // What a listener does when it hears an event, besides noting it.
-type Reaction = mute(Text) | unmute(Text) | refuse
+type Reaction = mute(Text) | unmute(Text) | move(Text, Text) | refuse
 data Refused {}
 
 // Reactions are keyed by what's heard, such as "press W".
@@ -41,6 +41,7 @@ fn handle(
   match reaction {
     :mute(node) => router.mute(node)
     :unmute(node) => router.unmute(node)
+    :move(node, parent) => screen.parents[node] = parent
     :refuse => fail Refused {}
   }
 
@@ -335,4 +336,65 @@ test "a pointer's hover sends late enters, to the listeners as they are now" {
   app.router.unmute("thumb")
   expect app.move("thumb") == "enter N, move W, move N"
   expect app.clear() == "leave N, leave W"
+}
+
+test "a click goes to the deepest node above the muted ones, if there is one" {
+  var app = new_app()
+  app.router.mute("label")
+  expect app.press("label") == "enter W, enter R1, press W, press R1"
+  expect app.pointer.pressed() == "label"
+  expect app.release("label") == "release W, release R1, click W, click R1"
+  expect app.clicked == "row 1" and app.screen.targets.last_items(2) == ["row 1", "row 1"]
+  app.router.mute("window")
+  expect app.press("label") == ""
+  expect app.release("label") == "" and app.clicked is none
+}
+
+test "a node that was pressed while it was muted isn't clicked once it's unmuted" {
+  var app = new_app()
+  app.router.mute("thumb")
+  expect app.press("thumb") == "enter W, press W"
+  app.router.unmute("thumb")
+  expect app.release("thumb") == "enter T, release W, click W" and app.clicked == "window"
+  expect app.press("thumb") == "press W, press T"
+  expect app.release("thumb") == "release W, release T, click W, click T" and app.clicked == "thumb"
+}
+
+test "a mute that's undone during a drag doesn't move the click, but one during the release does" {
+  var app = new_app()
+  expect app.press("thumb") == "enter W, enter T, press W, press T"
+  app.router.mute("thumb")
+  expect app.move("thumb") == "move W"
+  app.router.unmute("thumb")
+  expect app.release("thumb") == "release W, release T, click W, click T" and app.clicked == "thumb"
+  expect app.press("thumb") == "press W, press T"
+  app.screen.reactions["release W"] = :mute("thumb")
+  expect app.release("thumb") == "release W, release T, click W" and app.clicked == "window"
+}
+
+test "a mute moves the click only if it's there when the press, the release or the click begins" {
+  (muted_on, unmuted_on, clicked) = each(
+    ("enter W", "enter L", "row 1"),
+    ("enter L", "press W", "list"),
+    ("press W", "leave L", "row 1"),
+    ("leave L", "release W", "list"),
+    ("release W", "release L", "row 1"),
+    ("release L", "click W", "list"),
+    ("click W", "click R1", "row 1"),
+  )
+
+  var app = new_app()
+  app.screen.reactions[muted_on] = :mute("row 1")
+  app.screen.reactions[unmuted_on] = :unmute("row 1")
+  _ = app.press("label")
+  _ = app.release("icon")
+  expect app.clicked == clicked and not app.router.is_muted("row 1")
+}
+
+test "a circle that a release makes is refused, even if muting leaves nothing to click" {
+  var app = new_app()
+  expect app.press("thumb") == "enter W, enter T, press W, press T"
+  app.screen.reactions["release W"] = :mute("window")
+  app.screen.reactions["release T"] = :move("window", "thumb")
+  expect app.release("thumb") fails Cycle {}
 }
