@@ -576,6 +576,13 @@ fn Router.send_click<State, Node, Event, Listener, E>(
     }
   } except [handle]
 
+  // It never lands on a node that's silent.
+  claim if succeeds and result is some(made) {
+    route.has(made.node) and every depth in 0..route.size {
+      if route[depth] == made.node { not (old self).mutes_any(route[..depth + 1]) }
+    }
+  }
+
   claim never uses notify except [Router.dispatch, handle]
 
   node = try pressed[..shared_size(pressed, @route(state, target))].last()

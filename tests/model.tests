@@ -98,7 +98,12 @@ fn World.apply(edit self, change: Change) {
 data Hover { inside: List<Node> = [], missed: List<Node> = [], entered: List<Heard> = [] }
 
 // It has a route while a press is held.
-data Button { route: List<Node>? = none, is_prevented: Bool = false, holders: List<Heard> = [] }
+data Button {
+  route: List<Node>? = none,
+  muted_at_press: List<Bool> = [],
+  is_prevented: Bool = false,
+  holders: List<Heard> = [],
+}
 
 type Model {
   world: World = World {},
@@ -242,10 +247,12 @@ fn Model.tell_holders(edit self, who: PointerId, kind: Kind) -> Ending {
 fn Model.press(edit self, who: PointerId, target: Node) -> Ending {
   route = @route(target) else return :cycle
   start = @world.heard.size
+  muted_at_press = copy @world.muted
   event = Event.sent(who, :press)
   ending = @dispatch(target, event)
   @buttons[who] = Button {
     route,
+    muted_at_press,
     is_prevented: ending is :done(outcome) and outcome.is_prevented,
     holders: @world.heard[start..].filter(heard => heard.event == event),
   }
@@ -255,11 +262,16 @@ fn Model.press(edit self, who: PointerId, target: Node) -> Ending {
 
 fn Model.release(edit self, who: PointerId, target: Node) -> Ending {
   pressed = @buttons[who].route.take() else return :done(Outcome {})
+  muted_at_release = copy @world.muted
   :done(released) = @tell_holders(who, :release) else return :refused
   if released.is_prevented or @buttons[who].is_prevented { return :done(Outcome {}) }
 
   var route = @route(target) else return :cycle
   while pressed.first_items(route.size) != route { _ = route.pop() }
+  for muted in [@buttons[who].muted_at_press, muted_at_release, @world.muted] {
+    while route.any(node => muted[node]) { _ = route.pop() }
+  }
+
   node = route.last() else return :done(Outcome {})
   ending = @dispatch(node, :sent(who, :click))
   if ending is :done(outcome) { :clicked(node, outcome) } else { ending }
@@ -647,6 +659,18 @@ test "after a move, each node that it's inside has heard an enter, or else is si
         }
         else => {}
       }
+    }
+  }
+}
+
+test "a click never lands on a node that was silent at the press, or is silent now" (seed: u64) {
+  var real = with_a_listener_on_each_node(), at_press = List.filled(pointer_count, World {})
+  for step in steps_that_keep_listeners(seed) {
+    ending = real.step(step)
+    :use_pointer(who, action) = step else continue
+    if action is :press(_) and ending is :done(_) { at_press[who] = real.state.world }
+    if ending is :clicked(node, _) {
+      expect not at_press[who].is_silent(node) and not real.state.world.is_silent(node)
     }
   }
 }
