@@ -27,6 +27,7 @@
 13. An event that I dispatch while a node is silent reaches none of that node's listeners, and nobody
     on its behalf. A node is silent while it or any of its ancestors is muted.
 14. Muting and unmuting never add, lose or reorder a listener, or change its id.
+15. A click never lands on a node that was silent at the press, or is silent when the click begins.
 
 ## Other rules
 - A node's delegated and plain listeners take their turns together, in the order they were added.
@@ -46,7 +47,8 @@
   has no target, but still owes the leaves that it didn't send.
 - A press's route is the one that it was dispatched along, after its call's cancels and hover.
 - Of a pointer's steps, only the hover, a dispatch and a click refuse a circle. So one that a
-  handler makes doesn't fail a move or a release to the holders, or a click that was prevented.
+  handler makes doesn't fail a move or a release to the holders, or a click that was prevented. It
+  does fail a click for which muting has left no node.
 - A holder whose parents have come to form a circle is silent if they lead to a muted node.
 - A silent node isn't put to a delegated listener's test.
 - A pointer's call that's refused for a circle doesn't send the cancels that are owed. They stay owed.

@@ -143,7 +143,7 @@ the default for delete goes here
 | `pressed()` | Returns the target of the press that's held, or none. |
 
 - **Holders** hear moves, releases and cancels in the order that they heard the press, and with the same visits, whatever has become of the tree and the listeners. Those events can't be stopped. A silent holder misses the moves.
-- **A click** goes to the deepest node that's shared, from the root down, by the press's route as it was and the release target's as it is now. There's none if the roots differ, or if the press or the release was prevented.
+- **A click** goes to the deepest node that's shared, from the root down, by the press's route as it was and the release target's as it is now. It stays above any muted node, as "Muting" says. There's none if the roots differ, or if the press or the release was prevented.
 - **A call's steps** are the cancels that are owed, the hover, its own event and the click. Each is fixed when it begins, and sees what handlers changed in the earlier ones.
 - **A failure** of the handler counts as heard, fails the call and ends any press without a click. Holders that have had no release or cancel get a cancel at the start of the next call. A target whose parents form a circle is refused with `Cycle`, and changes nothing. A circle that a handler makes fails the step that meets it, as a handler's failure does.
 - **A pointer can't be copied,** and sends nothing if it's dropped or overwritten, so clear it first. Keep it beside your state, like a tracker. Several can share a router, each with its own press.
@@ -155,7 +155,8 @@ To grey out a button or a whole panel, call `router.mute(node)`, and later `rout
 - **Any node can be muted,** even one with no listeners. Muting twice is the same as muting once, and unmuting a node that isn't muted does nothing. These calls and `is_muted` call no handler and don't look at the tree. A handler can make them too, which affects only later events.
 - **A silent node's listeners are passed over** by dispatches, trackers and pointers, whether they're plain or delegated. They keep their ids and their order, and you can still add and remove them.
 - **Nobody hears on a silent node's behalf.** It counts as failing a delegated listener's test, so the subject is the nearest node above it that passes and isn't silent, if there is one.
-- **Other listeners hear events as usual,** with the same target, even if that's silent. Muting neither stops an event nor prevents its default. It doesn't change where a tracker or a pointer is after a call that succeeds, which node is pressed, where a click lands or which circles are refused. Posted events go by what's muted when you dispatch them.
+- **Other listeners hear events as usual,** with the same target, even if that's silent. Muting neither stops an event nor prevents its default. It doesn't change where a tracker or a pointer is after a call that succeeds, which node is pressed or which circles are refused. Posted events go by what's muted when you dispatch them.
+- **A click never lands on or below a node of the press's route that was muted** when the press's, the release's or the click's step began. It goes to the deepest shared node above all of those, which is its target and the node that `release` returns. If there's none, there's no click. A mute that comes and goes between those three times doesn't count.
 - **A leave, release or cancel that's already owed is still sent,** at its usual time. That's all that a silent node ever hears, and it keeps enters and presses balanced. So a button that mutes itself when it's pressed hears its release and its leave, but no move and no click.
 - **A node that was silent when it was entered gets its enters late,** at the first later move that has it on the route and finds it no longer silent, even if the target is the same. That move treats it as a new node. So after you unmute a field that has the focus, move the focus to it again. If it's left before then, it hears neither an enter nor a leave. A node that has had its enters gets no more for being muted and unmuted.
 - **Nothing else is replayed.** A listener that missed a press isn't a holder. A holder that fell silent hears the moves again once it's unmuted.
@@ -206,7 +207,7 @@ These are proved of the calls that you make, whatever your handler does to the t
 - **A tracker's enters and leaves** alternate for each listener and node, starting with an enter, and each carries the event that you gave the tracker for it. A clear sends every leave that's owed, unless the handler fails, and then the rest stay owed.
 - **A press** is delivered as a dispatch is, and its holders are exactly the listeners that heard it, even if one of them failed. While it's held, a move's event goes to just those whose node and subject aren't silent, in the same order and with the same visits, and never counts as stopped.
 - **Each holder hears one release or cancel,** in the order that they heard the press and with the same visit, or else is still owed a cancel. Nobody else hears one, and none is owed by the time that the next press is dispatched, or a cancel or a clear succeeds.
-- **A click** is dispatched at most once for a press, by the release that ends it, and never if the press was cancelled, or it or its release was prevented. Otherwise a release that succeeds clicks the deepest node that the two routes share, if there is one, and returns that node and the outcome.
+- **A click** is dispatched at most once for a press, by the release that ends it, and never if the press was cancelled, or it or its release was prevented. Otherwise a release that succeeds clicks the deepest node that the two routes share above any that was muted when the press's, the release's or the click's step began, if there is one, and returns that node and the outcome.
 - **A pointer's steps** come in order: the cancels, one move of its tracker to the target, its own event and the click. A call that isn't refused fails only if a step does, and then no press is held. A cancel leaves the hover alone, and neither it nor a clear asks for a route.
 - **A handler's failure** fails the dispatch, or the tracker's or pointer's call, which calls the handler no more.
 - **Adding or removing a listener** does just that, and leaves the others as they were. A new listener's id is one that the router hasn't given out before.

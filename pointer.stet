@@ -32,7 +32,11 @@ pub unique type Pointer<Node: Key + Copy + Owned, Event: Owned, Listener: Copy +
       and identical(@hover.leave, old @hover.leave)
   }
 
-type Press<Node: Key + Copy + Owned> { route: List<Node>, is_prevented: Bool }
+type Press<Node: Key + Copy + Owned> {
+  route: List<Node>,
+  audible_size: Size,  // How many of those nodes weren't silent when it was dispatched.
+  is_prevented: Bool,
+} where audible_size <= route.size
 
 // The node that a release clicked, and the outcome of the click's dispatch.
 pub data Click<Node: Key + Copy + Owned> { node: Node, outcome: Outcome }
@@ -207,8 +211,9 @@ pub fn Pointer.press<Node, Event, Listener, State, E>(
 
 // Hovers over the target, sends the event to the holders and ends the press. Unless the press or
 // the release was prevented, it then dispatches `click` to the deepest node that's shared, from the
-// root down, by the press's route as it was and the target's as it is now. It returns none if there
-// was no click. With no press held, nobody hears the event.
+// root down, by the press's route as it was and the target's as it is now, and is above any that
+// was muted when the press's, the release's or the click's step began. It returns none if there was
+// no click. With no press held, nobody hears the event.
 pub fn Pointer.release<Node, Event, Listener, State, E>(
   edit self,
   edit state: State,
@@ -251,34 +256,32 @@ pub fn Pointer.release<Node, Event, Listener, State, E>(
       and send_ending.calls.size == (old self).cancels_owed()
   } except [handle]
 
-  // A click comes last and once, and only from a press that's held, if neither it nor its release
-  // was prevented.
-  claim before Router<State, Node, Event, Listener>.send_click(_, _, pressed, node, given, _) {
-    (old self).is_click_due()
-      and Router.send_click never called
+  // Then a press that's held is released once, and no other can make a click.
+  claim before Pointer<Node, Event, Listener>.send_release<State>(
+    then, press, node, given, on_click, _, _, _,
+  ) {
+    identical(old @held, some(press))
       and Tracker.move_to returned _
-      and send_ending.calls.size == old @holders.size
-      and old @held is some(press)
-      and pressed == press.route
+      and Pointer.send_release never called
+      and identical(then.holders, old @holders)
       and node == target
-      and identical(given, click)
+      and identical(given, event)
+      and identical(on_click, click)
   } except [handle]
 
   claim if succeeds {
-    if (old self).is_click_due() {
-      Router<State, Node, Event, Listener>.send_click returned result
-    } else {
+    if old @held is none {
       result is none
+    } else {
+      Pointer<Node, Event, Listener>.send_release<State> returned result
     }
   } except [handle]
 
-  claim never uses notify except [send_ending, Tracker.move_to, Router.send_click, handle]
+  claim never uses notify except [Pointer.cancel, Tracker.move_to, Pointer.send_release, handle]
 
   router.refuse_circle(state, target)
   press = try @approach(target, edit state, edit router, handle)
-  outcome = let_go(edit @holders, event, edit state, edit router, handle)
-  if press.is_prevented or outcome.is_prevented { return none }
-  router.send_click(edit state, press.route, target, click, handle)
+  @send_release(press, target, event, click, edit state, edit router, handle)
 }
 
 // Ends any press without a click, and sends its holders the cancel event. It leaves the hover
@@ -406,7 +409,10 @@ fn Pointer.send_press<Node, Event, Listener, State, E>(
 
   claim fails == (route.is_empty() or notify failed _) except [handle]
   claim if succeeds {
-    @held is some(press) and press.route == route and press.is_prevented == result.is_prevented
+    @held is some(press)
+      and press.route == route
+      and press.audible_size == audible.size
+      and press.is_prevented == result.is_prevented
   } else {
     @held is none
   }
@@ -432,15 +438,19 @@ fn Pointer.send_press<Node, Event, Listener, State, E>(
   claim @holders.size <= visits.size
     and every i in 0..@holders.size { is_next_after(visits[i], @holders, i) }
 
-  nodes = router.route(state, target)
-  var planned = plan_visits(router.listeners, state, router.audible(nodes), target), heard: Size = 0
+  // This borrows. Without its own name, a state of () isn't proved to be the same as `old state`.
+  before = state
+  nodes = router.route(before, target)
+  audible_nodes = router.audible(nodes)
+  audible_size = audible_nodes.size
+  var planned = plan_visits(router.listeners, before, audible_nodes, target), heard: Size = 0
   outcome = deliver(event, planned, edit heard, edit state, edit router, handle) catch failure {
     @hold(planned, heard)
     fail failure
   }
 
   @hold(planned, heard)
-  @held = Press { route: nodes, is_prevented: outcome.is_prevented }
+  @held = Press { route: nodes, audible_size, is_prevented: outcome.is_prevented }
   outcome
 }
 
@@ -500,6 +510,65 @@ fn Pointer.send_drag<Node, Event, Listener, State, E>(
   outcome
 }
 
+// Sends the holders the release of a press that's no longer held, and then any click.
+fn Pointer.send_release<Node, Event, Listener, State, E>(
+  edit self,
+  press: Press<Node>,
+  target: Node,
+  event: Event,
+  click: Event,
+  edit state: State,
+  edit router: Router<State, Node, Event, Listener>,
+  handle: Handler<State, Node, Event, Listener, E>,
+) -> Click<Node>? fails Cycle | E {
+  proved require @held is none
+
+  spec unmuted = (old router).audible(press.route[..press.audible_size])
+
+  claim identical(self, Pointer { ..old self, holders: @holders })
+  claim if succeeds { notify never failed _ and @holders.is_empty() } except [handle]
+  claim if fails { notify failed _ or Router.send_click failed _ } except [handle]
+  claim before notify { notify never failed _ } except [handle]
+
+  claim remain_after(@holders, old @holders, send_ending.calls.size) except [handle]
+  claim before send_ending<Node, Event, Listener>(given, visit, _, _, _) {
+    is_next_after(visit, old @holders, send_ending.calls.size) and identical(given, event)
+  } except [handle]
+
+  // A click comes last and once, and only if neither the press nor its release was prevented.
+  claim before Router<State, Node, Event, Listener>.send_click(_, _, pressed, node, given, _) {
+    press.is_click_due()
+      and Router.send_click never called
+      and send_ending.calls.size == old @holders.size
+      and pressed == unmuted
+      and node == target
+      and identical(given, click)
+  } except [handle]
+
+  claim if succeeds {
+    if press.is_click_due() {
+      Router<State, Node, Event, Listener>.send_click returned result
+    } else {
+      result is none
+    }
+  } except [handle]
+
+  // It lands above every node of the press's route that was muted when this step or the press
+  // began.
+  claim if succeeds and result is some(made) {
+    any depth in 0..press.audible_size {
+      press.route[depth] == made.node and not (old router).mutes_any(press.route[..depth + 1])
+    }
+  }
+
+  claim never uses notify except [send_ending, Router.send_click, handle]
+
+  clickable = router.audible(press.route[..press.audible_size])
+  outcome = let_go(edit @holders, event, edit state, edit router, handle)
+  if press.is_prevented or outcome.is_prevented { return none }
+  router.send_click(edit state, clickable, target, click, handle)
+}
+
 // Sends each holder its release or cancel.
 fn let_go<Node: Key + Copy + Owned, Event: Owned, Listener: Copy + Owned, State, E>(
   edit holders: List<Visit<Node, Listener>>,
@@ -548,7 +617,8 @@ fn send_ending<Node: Key + Copy + Owned, Event: Owned, Listener: Copy + Owned, S
   notify(event, visit, edit state, edit router, handle)
 }
 
-// Dispatches a click to the last node that a press's route shares with the target's, if any.
+// Dispatches a click to the last of these nodes of a press's route that's shared with the target's
+// route and isn't silent, if any.
 fn Router.send_click<State, Node, Event, Listener, E>(
   edit self,
   edit state: State,
@@ -558,7 +628,7 @@ fn Router.send_click<State, Node, Event, Listener, E>(
   handle: Handler<State, Node, Event, Listener, E>,
 ) -> Click<Node>? fails Cycle | E {
   spec route = (old self).route(old state, target) catch _ { [] }
-  spec shared = shared_size(pressed, route)
+  spec shared = shared_size((old self).audible(pressed), route)
 
   claim fails == (route.is_empty() or Router.dispatch failed _) except [handle]
   claim Router.dispatch.calls.size == min(shared, 1) except [handle]
@@ -578,14 +648,14 @@ fn Router.send_click<State, Node, Event, Listener, E>(
 
   // It never lands on a node that's silent.
   claim if succeeds and result is some(made) {
-    route.has(made.node) and every depth in 0..route.size {
+    pressed.has(made.node) and route.has(made.node) and every depth in 0..route.size {
       if route[depth] == made.node { not (old self).mutes_any(route[..depth + 1]) }
     }
   }
 
   claim never uses notify except [Router.dispatch, handle]
 
-  node = try pressed[..shared_size(pressed, @route(state, target))].last()
+  node = try pressed[..shared_size(@audible(pressed), @route(state, target))].last()
   Click { node, outcome: @dispatch(edit state, node, click, handle) }
 }
 
@@ -617,9 +687,7 @@ spec fn Pointer.cancels_owed(self) -> Int {
   if @held is none { @holders.size } else { 0 }
 }
 
-// Whether a press is held, and neither it nor any release that has been sent was prevented.
-spec fn Pointer.is_click_due(self) -> Bool {
-  @held is some(press)
-    and not press.is_prevented
-    and every send_ending returned response { response is :proceed | :stop }
+// Whether neither this press nor any release that has been sent was prevented.
+spec fn Press.is_click_due(self) -> Bool {
+  not @is_prevented and every send_ending returned response { response is :proceed | :stop }
 }

@@ -192,12 +192,12 @@ test "a tracker goes into silent nodes, and nobody hears of them" {
   expect app.clear() == "leave R2, leave W"
 }
 
-test "a silent node is still pressed and clicked" {
+test "a silent node is still pressed, but its parent is clicked" {
   var app = new_app()
   app.router.mute("thumb")
   expect app.press("thumb") == "enter W, press W" and app.pointer.pressed() == "thumb"
   expect app.move("thumb") == "move W"
-  expect app.release("thumb") == "release W, click W" and app.clicked == "thumb"
+  expect app.release("thumb") == "release W, click W" and app.clicked == "window"
   expect app.clear() == "leave W"
 }
 
@@ -215,7 +215,7 @@ test "a holder that falls silent still hears its release or cancel, but no click
   var app = new_app()
   app.screen.reactions["press T"] = :mute("thumb")
   expect app.press("thumb") == "enter W, enter T, press W, press T"
-  expect app.release("thumb") == "release W, release T, click W" and app.clicked == "thumb"
+  expect app.release("thumb") == "release W, release T, click W" and app.clicked == "window"
   app.router.unmute("thumb")
   expect app.press("thumb") == "press W, press T"
   expect app.clear() == "cancel W, cancel T, leave T, leave W"
@@ -227,7 +227,7 @@ test "a node that's unmuted hears its enter late, but no end of a press that it 
   expect app.press("thumb") == "enter W, press W"
   app.router.unmute("thumb")
   expect app.move("thumb") == "enter T, move W"
-  expect app.release("thumb") == "release W, click W, click T"
+  expect app.release("thumb") == "release W, click W"
   expect app.clear() == "leave T, leave W"
 }
 
