@@ -201,8 +201,11 @@ pub fn Router.dispatch<State, Node, Event, Listener, E>(
   claim never uses Router.mute except [handle]
   claim never uses Router.unmute except [handle]
 
-  nodes = @route(state, target)
-  planned = plan_visits(@listeners, state, @audible(nodes), target)
+  // This only borrows. If an `edit` state of type () is passed on directly, the prover loses track
+  // of its being `old state`, and a user's proof is slow or fails.
+  before = state
+  nodes = @route(before, target)
+  planned = plan_visits(@listeners, before, @audible(nodes), target)
   var heard: Size = 0
   deliver(event, planned, edit heard, edit state, edit self, handle)
 }

@@ -438,8 +438,7 @@ fn Pointer.send_press<Node, Event, Listener, State, E>(
   claim @holders.size <= visits.size
     and every i in 0..@holders.size { is_next_after(visits[i], @holders, i) }
 
-  // This borrows. Without its own name, a state of () isn't proved to be the same as `old state`.
-  before = state
+  before = state  // As in `Router.dispatch`.
   nodes = router.route(before, target)
   audible_nodes = router.audible(nodes)
   audible_size = audible_nodes.size
@@ -497,8 +496,7 @@ fn Pointer.send_drag<Node, Event, Listener, State, E>(
     result.is_prevented == any notify returned response { response is :prevent | :stop_and_prevent }
   } except [handle]
 
-  // This borrows. Without its own name, a state of () isn't proved to be the same as `old state`.
-  before = state
+  before = state  // As in `Router.dispatch`.
   known = router.silence_of(before, @holders)
   var outcome = Outcome {}
   for visit in reverse @holders {
