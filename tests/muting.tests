@@ -1,7 +1,7 @@
 import eventtree { Cycle, ListenerId, Outcome, Pointer, Response, Router, Tracker, Visit }
 
 // What a listener does when it hears an event, besides noting it.
-type Reaction = mute(Text) | unmute(Text) | move(Text, Text) | refuse
+type Reaction = mute(Text) | unmute(Text) | unmute_and_prevent(Text) | move(Text, Text) | refuse
 data Refused {}
 
 // Reactions are keyed by what's heard, such as "press W".
@@ -41,6 +41,10 @@ fn handle(
   match reaction {
     :mute(node) => router.mute(node)
     :unmute(node) => router.unmute(node)
+    :unmute_and_prevent(node) => {
+      router.unmute(node)
+      return :prevent
+    }
     :move(node, parent) => screen.parents[node] = parent
     :refuse => fail Refused {}
   }
@@ -397,4 +401,39 @@ test "a circle that a release makes is refused, even if muting leaves nothing to
   app.screen.reactions["release W"] = :mute("window")
   app.screen.reactions["release T"] = :move("window", "thumb")
   expect app.release("thumb") fails Cycle {}
+}
+
+test "a silent holder hears a cancel in place of its release, and its response is ignored" {
+  var app = app_with_label_pressed()
+  if each(false, true) {
+    app.screen.reactions["cancel L"] = :unmute_and_prevent("row 1")
+  }
+
+  app.router.mute("row 1")
+  expect app.release("label") == "release W, cancel L, cancel R1, click W" and app.clicked == "list"
+  expect app.clear() == "leave L, leave R1, leave W"
+}
+
+test "a holder that isn't silent can still prevent the click, after another's cancel" {
+  var app = app_with_label_pressed()
+  app.screen.reactions["release R1"] = :unmute_and_prevent("label")
+  app.router.mute("label")
+  expect app.release("label") == "release W, cancel L, release R1" and app.clicked is none
+}
+
+test "who hears a cancel is fixed after the release's hover, by where each holder is then" {
+  var app = app_with_label_pressed()
+  app.router.mute("thumb")
+  app.screen.reactions["leave L"] = :move("label", "thumb")
+  app.screen.reactions["release W"] = :unmute("thumb")
+  expect app.release("icon") == "leave L, release W, cancel L, release R1, click W, click R1"
+}
+
+test "a cancel that fails in a release isn't repeated, and the later holders are owed theirs" {
+  var app = app_with_label_pressed()
+  app.screen.reactions["cancel L"] = :refuse
+  app.router.mute("label")
+  expect app.release("label") fails Refused {}
+  expect app.news() == "release W, cancel L"
+  expect app.clear() == "cancel R1, leave L, leave R1, leave W"
 }
