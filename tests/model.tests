@@ -226,18 +226,18 @@ fn Model.follow(edit self, who: Who, route: [Node]) -> Ending {
   :done(Outcome {})
 }
 
-// Sends an event to each holder that has had no release or cancel. Only a move can be missed.
+// Sends an event to each holder that has had no release or cancel. One that's silent misses a move,
+// and hears a cancel in place of a release.
 fn Model.tell_holders(edit self, who: PointerId, kind: Kind) -> Ending {
   before = copy @world
   var outcome = Outcome {}
   for heard in copy @buttons[who].holders {
-    if kind == :move and (before.is_silent(heard.node) or before.is_silent(heard.subject)) {
-      continue
-    }
-
+    is_silent = before.is_silent(heard.node) or before.is_silent(heard.subject)
+    if kind == :move and is_silent { continue }
     if kind != :move { @buttons[who].holders.retain(other => other != heard) }
-    script = @call(Heard { ..heard, event: :sent(who, kind) })
+    script = @call(Heard { ..heard, event: :sent(who, if is_silent { :cancel } else { kind }) })
     if script.is_failing { return :refused }
+    if is_silent { continue }
     if script.response is :prevent | :stop_and_prevent { outcome.is_prevented = true }
   }
 
@@ -671,6 +671,23 @@ test "a click never lands on a node that was silent at the press, or is silent n
     if action is :press(_) and ending is :done(_) { at_press[who] = real.state.world }
     if ending is :clicked(node, _) {
       expect not at_press[who].is_silent(node) and not real.state.world.is_silent(node)
+    }
+  }
+}
+
+test "a silent node hears nothing but leaves and cancels, and a release cancels no other" (
+  seed: u64,
+) {
+  var real = with_a_listener_on_each_node()
+  for step in steps_that_keep_listeners(seed) {
+    start = real.state.world.heard.size
+    _ = real.step(step)
+    for heard in real.state.world.heard[start..] {
+      if real.state.world.is_silent(heard.node) {
+        expect heard.event is :sent(_, :leave | :cancel)
+      } else if step is :use_pointer(_, :release(_)) {
+        expect heard.event is not :sent(_, :cancel)
+      }
     }
   }
 }
