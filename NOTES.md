@@ -1,11 +1,5 @@
 # Notes
 
-## Open questions
-- Should a node that falls silent still hear the leave, release or cancel that it's already owed?
-  "Mute a node" says that it hears nothing, but doesn't name rules 5, 6, 9 and 11, which need those
-  sent. The rules are kept, so it hears just those, at the usual time. Otherwise a button that mutes
-  itself when it's pressed would stay highlighted and held down.
-
 ## Rules that must always hold
 1. A dispatched event goes from the root down to its target and back up, and each listener on the way
    hears it once, in order, unless it's stopped. Nobody else hears it.
@@ -22,8 +16,10 @@
    leave that it owes.
 10. A circle of parents of any length is refused, and never hangs my program.
 11. Each listener that hears a press hears exactly one release or cancel for it, before that pointer's
-    next press or by the time it's cleared. Nobody else hears one.
-12. A press makes at most one click, and none if it was cancelled or prevented.
+    next press or by the time it's cleared. It's a cancel if the listener's node or subject is silent
+    when the release begins. Nobody else hears one.
+12. A press makes at most one click, and none if it was cancelled or prevented. A silent holder's
+    cancel in place of a release doesn't cancel the press.
 13. An event that I dispatch while a node is silent reaches none of that node's listeners, and nobody
     on its behalf. A node is silent while it or any of its ancestors is muted.
 14. Muting and unmuting never add, lose or reorder a listener, or change its id.

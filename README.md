@@ -142,7 +142,7 @@ the default for delete goes here
 | `clear(edit state, edit router, handle)` | Cancels, and then sends every leave that's still owed. |
 | `pressed()` | Returns the target of the press that's held, or none. |
 
-- **Holders** hear moves, releases and cancels in the order that they heard the press, and with the same visits, whatever has become of the tree and the listeners. Those events can't be stopped. A silent holder misses the moves.
+- **Holders** hear moves, releases and cancels in the order that they heard the press, and with the same visits, whatever has become of the tree and the listeners. Those events can't be stopped. A silent holder misses the moves, and hears a cancel in place of the release.
 - **A click** goes to the deepest node that's shared, from the root down, by the press's route as it was and the release target's as it is now. It stays above any muted node, as "Muting" says. There's none if the roots differ, or if the press or the release was prevented.
 - **A call's steps** are the cancels that are owed, the hover, its own event and the click. Each is fixed when it begins, and sees what handlers changed in the earlier ones.
 - **A failure** of the handler counts as heard, fails the call and ends any press without a click. Holders that have had no release or cancel get a cancel at the start of the next call. A target whose parents form a circle is refused with `Cycle`, and changes nothing. A circle that a handler makes fails the step that meets it, as a handler's failure does.
@@ -157,10 +157,11 @@ To grey out a button or a whole panel, call `router.mute(node)`, and later `rout
 - **Nobody hears on a silent node's behalf.** It counts as failing a delegated listener's test, so the subject is the nearest node above it that passes and isn't silent, if there is one.
 - **Other listeners hear events as usual,** with the same target, even if that's silent. Muting neither stops an event nor prevents its default. It doesn't change where a tracker or a pointer is after a call that succeeds, which node is pressed or which circles are refused. Posted events go by what's muted when you dispatch them.
 - **A click never lands on or below a node of the press's route that was muted** when the press's, the release's or the click's step began. It goes to the deepest shared node above all of those, which is its target and the node that `release` returns. If there's none, there's no click. A mute that comes and goes between those three times doesn't count.
-- **A leave, release or cancel that's already owed is still sent,** at its usual time. That's all that a silent node ever hears, and it keeps enters and presses balanced. So a button that mutes itself when it's pressed hears its release and its leave, but no move and no click.
+- **A holder whose node or subject is silent when the release's step begins hears your cancel event,** in its usual turn, and its response is ignored. That doesn't cancel the press: the other holders hear the release, and the click follows.
+- **A leave or a cancel that's owed is still sent,** at its usual time. That's all that a silent node ever hears, and it keeps enters and presses balanced. So a button that mutes itself when it's pressed hears a cancel and its leave, but no move, release or click.
 - **A node that was silent when it was entered gets its enters late,** at the first later move that has it on the route and finds it no longer silent, even if the target is the same. That move treats it as a new node. So after you unmute a field that has the focus, move the focus to it again. If it's left before then, it hears neither an enter nor a leave. A node that has had its enters gets no more for being muted and unmuted.
 - **Nothing else is replayed.** A listener that missed a press isn't a holder. A holder that fell silent hears the moves again once it's unmuted.
-- **Cost.** While anything is muted, a dispatch or a hover looks up each node of its route among the muted ones. A drag's move then also walks up from the holders' nodes and subjects, wherever they are now, and asks for each parent once.
+- **Cost.** While anything is muted, a dispatch or a hover looks up each node of its route among the muted ones. A drag's move or release then also walks up from the holders' nodes and subjects, wherever they are now, and asks for each parent once. So have your parent function return none for a node that you've removed.
 
 ## Passing the focus on
 A handler can't move the tracker that's calling it. Have it note the new target in your state, and move there when the call returns. Here a label passes the focus on to its field:
@@ -206,12 +207,12 @@ These are proved of the calls that you make, whatever your handler does to the t
 - **A tracker's move** sends the leaves that are owed below the nodes that the old and new routes share, newest first, and then the enters of the new route's other nodes that aren't silent, from the outside in. A node that has missed its enters by being silent doesn't count as shared, and one that has had them still does, whatever is muted. The move sends nothing else, and the tracker ends up inside exactly the target's route. If the handler fails, the move may send only the first of those, and the tracker is inside just the shared nodes.
 - **A tracker's enters and leaves** alternate for each listener and node, starting with an enter, and each carries the event that you gave the tracker for it. A clear sends every leave that's owed, unless the handler fails, and then the rest stay owed.
 - **A press** is delivered as a dispatch is, and its holders are exactly the listeners that heard it, even if one of them failed. While it's held, a move's event goes to just those whose node and subject aren't silent, in the same order and with the same visits, and never counts as stopped.
-- **Each holder hears one release or cancel,** in the order that they heard the press and with the same visit, or else is still owed a cancel. Nobody else hears one, and none is owed by the time that the next press is dispatched, or a cancel or a clear succeeds.
+- **Each holder hears one release or cancel,** in the order that they heard the press and with the same visit, or else is still owed a cancel. A release gives it the cancel exactly when its node or subject is silent as that step begins, and then ignores its response. Nobody else hears one, and none is owed by the time that the next press is dispatched, or a cancel or a clear succeeds.
 - **A click** is dispatched at most once for a press, by the release that ends it, and never if the press was cancelled, or it or its release was prevented. Otherwise a release that succeeds clicks the deepest node that the two routes share above any that was muted when the press's, the release's or the click's step began, if there is one, and returns that node and the outcome.
 - **A pointer's steps** come in order: the cancels, one move of its tracker to the target, its own event and the click. A call that isn't refused fails only if a step does, and then no press is held. A cancel leaves the hover alone, and neither it nor a clear asks for a route.
 - **A handler's failure** fails the dispatch, or the tracker's or pointer's call, which calls the handler no more.
 - **Adding or removing a listener** does just that, and leaves the others as they were. A new listener's id is one that the router hasn't given out before.
-- **Silence.** A listener hears no dispatched event, press or enter if its node or subject was silent when that call, or that step of a pointer's call, began. It still hears a leave, release or cancel that it's owed.
+- **Silence.** A listener hears no dispatched event, press or enter if its node or subject was silent when that call, or that step of a pointer's call, began. It still hears a leave or a cancel that it's owed.
 - **Muting, unmuting or forgetting a node** leaves it muted or unmuted as asked, and every other node as it was. Muting and unmuting leave the listeners, their order and their ids alone.
 - **Follow-ups** come out of `next_posted` once each, in the order they were posted.
 
@@ -220,7 +221,7 @@ These are proved of the calls that you make, whatever your handler does to the t
 - A pointer's enters and leaves stay balanced as a tracker's do, but from one call to the next that's only tested. So is its `is_inside`, and that each of its steps sees what the earlier ones changed.
 - The proofs are checked with Int for your types, and with the types of the demo and of the scripts in test/, which include functions, floats, Maps and `()`. Your release proves some of them again with your own types, which can take a minute. They take your parent function and tests as given, and suppose that those return. They rely on the claims of std and of `sorted`.
 - They see the handler through `notify`, a one-line function in delivery.stet. That it passes the call on, and that nothing goes round it, is only tested.
-- Whether a holder is silent for a drag's move is proved if its node and subject each lead up to a root. Where their parents have come to form a circle, it's only tested.
+- Whether a holder is silent for a drag's move or release is proved if its node and subject each lead up to a root. Where their parents have come to form a circle, it's only tested.
 - A parent function that gives new nodes forever has no circle and no root, and is followed until memory runs out.
 - The proofs are about one tracker or pointer that's used with one router. It's the compiler that refuses a copy of one, and it lets a .tests file make one by writing `copy`.
 

@@ -3,7 +3,7 @@
 part of eventtree
 
 // Silences a node and its descendants, from the next event on. Their listeners are passed over, and
-// nobody hears on their behalf. A leave, release or cancel that's already owed is still sent.
+// nobody hears on their behalf. A leave or a cancel that's owed is still sent.
 pub fn Router.mute(edit self, node: Node) {
   claim @is_muted(node) and @has_same_mutes_but(old self, node)
 
@@ -79,6 +79,25 @@ spec fn Router.spares_silent_nodes(self, visit: Visit<Node, Listener>, route: [N
   route.has(visit.node) and route.has(visit.subject) and every depth in 0..route.size {
     if route[depth] == visit.node or route[depth] == visit.subject {
       every above in 0..=depth { not @is_muted(route[above]) }
+    }
+  }
+}
+
+// Whether `known` silences just the visits that have a muted node on the route to their node or
+// subject. It says nothing of a visit that has no such routes.
+spec fn Router.tells_who_is_silent(
+  self,
+  state: State,
+  visits: [Visit<Node, Listener>],
+  known: Map<Node, Bool>,
+) -> Bool {
+  every visit in visits {
+    every to_node: List<Node> {
+      every to_subject: List<Node> {
+        if @leads_to(state, to_node, visit.node) and @leads_to(state, to_subject, visit.subject) {
+          is_silenced(visit, known) == (@mutes_any(to_node) or @mutes_any(to_subject))
+        }
+      }
     }
   }
 }

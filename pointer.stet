@@ -8,7 +8,8 @@ part of eventtree
 // The listeners that hear a press are its holders. They alone hear the moves that follow, and then
 // one release or cancel each. They hear those in the same order and with the same visits as the
 // press, whatever has become of the tree and the listeners, and can't stop them. A holder misses
-// the moves that are made while its node or its subject is silent, but never its release or cancel.
+// the moves that are made while its node or its subject is silent, and then hears a cancel in place
+// of a release.
 //
 // A call's steps are the cancels that are owed, the hover, its own event and any click. Each is
 // fixed when it begins. A target whose parents form a circle is refused before any of them, and
@@ -213,7 +214,8 @@ pub fn Pointer.press<Node, Event, Listener, State, E>(
 // the release was prevented, it then dispatches `click` to the deepest node that's shared, from the
 // root down, by the press's route as it was and the target's as it is now, and is above any that
 // was muted when the press's, the release's or the click's step began. It returns none if there was
-// no click. With no press held, nobody hears the event.
+// no click. A silent holder hears the cancel event, which doesn't cancel the press. With no press
+// held, nobody hears the event.
 pub fn Pointer.release<Node, Event, Listener, State, E>(
   edit self,
   edit state: State,
@@ -238,14 +240,15 @@ pub fn Pointer.release<Node, Event, Listener, State, E>(
     notify failed _ or Tracker.move_to failed _ or Router.send_click failed _
   } except [handle]
 
-  // Each holder gets a cancel before the hover or a release after it, or else is still owed one.
+  // Each holder gets a cancel before the hover or its turn after it, or else is still owed a
+  // cancel.
   claim remain_after(@holders, old @holders, send_ending.calls.size) except [handle]
   claim before send_ending<Node, Event, Listener>(given, visit, _, _, _) {
     is_next_after(visit, old @holders, send_ending.calls.size)
       and if old @held is none {
         identical(given, old @cancel_event)
       } else {
-        identical(given, event) and Tracker.move_to returned _
+        Tracker.move_to returned _
       }
   } except [handle]
 
@@ -264,6 +267,7 @@ pub fn Pointer.release<Node, Event, Listener, State, E>(
       and Tracker.move_to returned _
       and Pointer.send_release never called
       and identical(then.holders, old @holders)
+      and identical(then.cancel_event, old @cancel_event)
       and node == target
       and identical(given, event)
       and identical(on_click, click)
@@ -308,7 +312,11 @@ pub fn Pointer.cancel<Node, Event, Listener, State, E>(
   claim never uses Router.route except [handle]
 
   @held = none
-  _ = let_go(edit @holders, @cancel_event, edit state, edit router, handle)
+
+  // A holder is removed first, so that it isn't cancelled twice if the handler fails.
+  while @holders.pop() is some(visit) {
+    _ = send_ending(@cancel_event, visit, edit state, edit router, handle)
+  }
 }
 
 // Cancels, and then sends every leave that's owed, without looking at the tree. If the handler
@@ -479,17 +487,7 @@ fn Pointer.send_drag<Node, Event, Listener, State, E>(
   } except [handle]
 
   // A holder is passed over exactly when there's a muted node on the route to its node or subject.
-  claim every visit in @holders {
-    every to_node: List<Node> {
-      every to_subject: List<Node> {
-        if (old router).leads_to(old state, to_node, visit.node)
-            and (old router).leads_to(old state, to_subject, visit.subject) {
-          is_silenced(visit, found)
-            == ((old router).mutes_any(to_node) or (old router).mutes_any(to_subject))
-        }
-      }
-    }
-  }
+  claim (old router).tells_who_is_silent(old state, @holders, found)
 
   claim if succeeds { notify.calls.size == hearers.size and not result.is_stopped } except [handle]
   claim if succeeds {
@@ -508,7 +506,7 @@ fn Pointer.send_drag<Node, Event, Listener, State, E>(
   outcome
 }
 
-// Sends the holders the release of a press that's no longer held, and then any click.
+// Lets go of the holders of a press that's no longer held, and then sends any click.
 fn Pointer.send_release<Node, Event, Listener, State, E>(
   edit self,
   press: Press<Node>,
@@ -529,13 +527,23 @@ fn Pointer.send_release<Node, Event, Listener, State, E>(
   claim before notify { notify never failed _ } except [handle]
 
   claim remain_after(@holders, old @holders, send_ending.calls.size) except [handle]
-  claim before send_ending<Node, Event, Listener>(given, visit, _, _, _) {
-    is_next_after(visit, old @holders, send_ending.calls.size) and identical(given, event)
+  claim before send_ending<Node, Event, Listener>(_, visit, _, _, _) {
+    is_next_after(visit, old @holders, send_ending.calls.size)
+  } except [handle]
+
+  // The holders are let go once, before anyone can change the tree or what's muted.
+  claim before Pointer<Node, Event, Listener>.let_go<State>(then, given, _, then_router, _) {
+    identical(then, old self)
+      and identical(given, event)
+      and identical(then_router, old router)
+      and notify never called
+      and Pointer.let_go never called
   } except [handle]
 
   // A click comes last and once, and only if neither the press nor its release was prevented.
   claim before Router<State, Node, Event, Listener>.send_click(_, _, pressed, node, given, _) {
     press.is_click_due()
+      and Pointer.let_go returned _
       and Router.send_click never called
       and send_ending.calls.size == old @holders.size
       and pressed == unmuted
@@ -543,6 +551,7 @@ fn Pointer.send_release<Node, Event, Listener, State, E>(
       and identical(given, click)
   } except [handle]
 
+  claim if succeeds { Pointer.let_go returned _ } except [handle]
   claim if succeeds {
     if press.is_click_due() {
       Router<State, Node, Event, Listener>.send_click returned result
@@ -559,40 +568,62 @@ fn Pointer.send_release<Node, Event, Listener, State, E>(
     }
   }
 
-  claim never uses notify except [send_ending, Router.send_click, handle]
+  claim never uses notify except [Pointer.let_go, Router.send_click, handle]
 
   clickable = router.audible(press.route[..press.audible_size])
-  outcome = let_go(edit @holders, event, edit state, edit router, handle)
+  outcome = @let_go(event, edit state, edit router, handle)
   if press.is_prevented or outcome.is_prevented { return none }
   router.send_click(edit state, clickable, target, click, handle)
 }
 
-// Sends each holder its release or cancel.
-fn let_go<Node: Key + Copy + Owned, Event: Owned, Listener: Copy + Owned, State, E>(
-  edit holders: List<Visit<Node, Listener>>,
+// Sends each holder the release, or a cancel if its node or its subject is silent.
+fn Pointer.let_go<Node, Event, Listener, State, E>(
+  edit self,
   event: Event,
   edit state: State,
   edit router: Router<State, Node, Event, Listener>,
   handle: Handler<State, Node, Event, Listener, E>,
 ) -> Outcome fails E {
+  spec found = (old router).silence_of(old state, old @holders)
+
+  claim identical(self, Pointer { ..old self, holders: @holders })
   claim fails == (notify failed _) except [handle]
   claim before notify { notify never failed _ } except [handle]
-  claim if succeeds {
-    result.is_prevented == any send_ending returned response { response.prevents }
-  } except [handle]
-
-  claim if succeeds { holders.is_empty() }
-  claim remain_after(holders, old holders, send_ending.calls.size) except [handle]
+  claim if succeeds { @holders.is_empty() }
+  claim remain_after(@holders, old @holders, send_ending.calls.size) except [handle]
   claim before send_ending<Node, Event, Listener>(given, visit, _, _, _) {
-    is_next_after(visit, old holders, send_ending.calls.size) and identical(given, event)
+    is_next_after(visit, old @holders, send_ending.calls.size)
+      and if is_silenced(visit, found) {
+        identical(given, old @cancel_event)
+      } else {
+        identical(given, event)
+      }
   } except [handle]
 
+  claim (old router).tells_who_is_silent(old state, old @holders, found)
+
+  // A response to a cancel is ignored.
+  claim if succeeds {
+    result.is_prevented
+      == any send_ending<Node, Event, Listener>(_, visit, _, _, _) returned response {
+        response is :prevent | :stop_and_prevent and not is_silenced(visit, found)
+      }
+  } except [handle]
+
+  claim never uses notify except [send_ending, handle]
+
+  before = state  // As in `Router.dispatch`.
+  known = router.silence_of(before, @holders)
   var outcome = Outcome {}
 
   // A holder is removed first, so that it isn't cancelled as well if the handler fails.
-  while holders.pop() is some(visit) {
-    response = send_ending(event, visit, edit state, edit router, handle)
-    if response.prevents { outcome.is_prevented = true }
+  while @holders.pop() is some(visit) {
+    if is_silenced(visit, known) {
+      _ = send_ending(@cancel_event, visit, edit state, edit router, handle)
+    } else {
+      response = send_ending(event, visit, edit state, edit router, handle)
+      if response.prevents { outcome.is_prevented = true }
+    }
   }
 
   outcome
@@ -687,5 +718,5 @@ spec fn Pointer.cancels_owed(self) -> Int {
 
 // Whether neither this press nor any release that has been sent was prevented.
 spec fn Press.is_click_due(self) -> Bool {
-  not @is_prevented and every send_ending returned response { response is :proceed | :stop }
+  not @is_prevented and every Pointer.let_go returned outcome { not outcome.is_prevented }
 }

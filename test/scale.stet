@@ -118,7 +118,7 @@ fn hold_large_presses() {
   Console.print("a long drag, and a million cancels that fail: {Clock.monotonic() - start}")
 }
 
-// A move mustn't walk the whole way up from each holder to see whether it's silent.
+// A move or a release mustn't walk the whole way up from each holder to see whether it's silent.
 fn mute_during_deep_press() {
   var state = State { ballast: [] }, router = TallyRouter.new(parent_in_chain)
   var pointer = Pointer<Int, Event, ()>.new(:enter, :leave, :cancel)
@@ -137,7 +137,8 @@ fn mute_during_deep_press() {
     leaves: size,
     presses: size,
     moves: size / 2,
-    releases: size,
+    releases: size / 2,
+    cancels: size / 2,
   }
 
   if state.tally != expected { fail WrongTally { got: state.tally, expected } }

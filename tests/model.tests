@@ -605,7 +605,7 @@ fn Audit.check(edit self, action: Action, world: World, start: Size) {
 
     prevents = world.rules[heard.rule].script.on(heard.event).response.prevents
     if prevents and kind is :press | :release { @may_click = false }
-    if kind == :cancel and action is not :press(_) { @may_click = false }
+    if kind == :cancel and action is not :press(_) | :release(_) { @may_click = false }
   }
 
   if action is :release(_) | :cancel | :clear { @may_click = false }
@@ -615,9 +615,11 @@ test "a press ends once for each listener that heard it, and clicks at most once
   var real = Real {}, audit = Audit {}
   for step in any_steps(seed, has_pointers: true, has_mutes: each(false, true)) {
     start = real.state.world.heard.size
-    is_refused = real.step(step) is :cycle and real.state.world.heard.size == start
+    ending = real.step(step)
+    is_refused = ending is :cycle and real.state.world.heard.size == start
     if step is :use_pointer(0, action) and not is_refused {
       audit.check(action, real.state.world, start)
+      if ending is :cycle | :refused { audit.may_click = false }
     }
   }
 

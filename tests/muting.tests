@@ -215,11 +215,11 @@ test "a node that falls silent still hears the leave that it's owed" {
   expect app.clear() == "leave R1, leave W"
 }
 
-test "a holder that falls silent still hears its release or cancel, but no click" {
+test "a holder that falls silent still hears a cancel, but no release or click" {
   var app = new_app()
   app.screen.reactions["press T"] = :mute("thumb")
   expect app.press("thumb") == "enter W, enter T, press W, press T"
-  expect app.release("thumb") == "release W, release T, click W" and app.clicked == "window"
+  expect app.release("thumb") == "release W, cancel T, click W" and app.clicked == "window"
   app.router.unmute("thumb")
   expect app.press("thumb") == "press W, press T"
   expect app.clear() == "cancel W, cancel T, leave T, leave W"
