@@ -46,7 +46,7 @@ fn ballast(holder: Holder, large: Holder) -> Ballast {
 }
 
 // Gives each row a listener in turn, and points at it, clicks it and leaves it. Then drags a
-// pointer on each.
+// pointer on each, and then mutes each while it's pressed.
 fn exercise(large: Holder) {
   var state = State { ballast: ballast(:state, large) }
   var router = BallastRouter.new(parent_of(_, _, ballast(:parent_function, large)))
@@ -85,6 +85,19 @@ fn exercise(large: Holder) {
   // The root's two each hear an enter, two presses, a cancel, a move, a release, a click and a
   // leave.
   if state.heard != 2 * 8 * row_count { fail WrongCount { heard: state.heard } }
+
+  state.heard = 0
+  for row in 1..=row_count {
+    _ = mouse.press(edit state, edit router, row, click, count)
+    router.mute(row)
+    _ = mouse.release(edit state, edit router, row, click, click, count)
+    router.unmute(row)
+  }
+
+  mouse.clear(edit state, edit router, count)
+
+  // They each hear an enter, a press, a cancel and a leave.
+  if state.heard != 2 * 4 * row_count { fail WrongCount { heard: state.heard } }
 }
 
 fn main() -> u8 {

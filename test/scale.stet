@@ -145,6 +145,23 @@ fn mute_during_deep_press() {
   Console.print("a million holders, half of which fall silent: {Clock.monotonic() - start}")
 }
 
+fn enter_deep_route_late() {
+  var state = State { ballast: [] }, router = TallyRouter.new(parent_in_chain)
+  var focus = Tracker<Int, Event, ()>.new(:enter, :leave)
+  for node in 1..=size { router.listen(node, ()) }
+
+  start = Clock.monotonic()
+  router.mute(1)
+  focus.move_to(edit state, edit router, size, count)
+  router.unmute(1)
+  for _ in 0..2 { focus.move_to(edit state, edit router, size, count) }
+  focus.clear(edit state, edit router, count)
+
+  expected = Tally { enters: size, leaves: size }
+  if state.tally != expected { fail WrongTally { got: state.tally, expected } }
+  Console.print("a million late enters: {Clock.monotonic() - start}")
+}
+
 fn click_one_shot_listeners() {
   var state = State { ballast: [] }, router = TallyRouter.new(parent_in_chain)
   for _ in 0..size { router.listen(1, ()) }
@@ -197,4 +214,5 @@ fn exercise_all() {
   click_one_shot_listeners()
   hold_large_presses()
   mute_during_deep_press()
+  enter_deep_route_late()
 }

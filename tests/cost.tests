@@ -118,7 +118,13 @@ test "muting adds no walk to a dispatch or a move, and a silent node isn't teste
   expect_calls(each(15, 2000), [:mute(7), step], parents: 4, tests: 2)
 }
 
-test "while anything is muted, a drag asks once for each parent above its holders" {
-  (step, parents) = each((Step.move(15), 2 * 4 + 4), (Step.cancel, 0), (Step.clear, 0))
-  expect_calls(each(15, 2000), [:press(15), :mute(2), step], 3 * 4 + parents, 12 + 12)
+test "while anything is muted, a drag or a release asks once for each parent above its holders" {
+  (step, parents, tests) = each(
+    (Step.move(15), 2 * 4 + 4, 0),
+    (Step.release(15), 4 * 4 + 4, 12),
+    (Step.cancel, 0, 0),
+    (Step.clear, 0, 0),
+  )
+
+  expect_calls(each(15, 2000), [:press(15), :mute(2), step], 3 * 4 + parents, 12 + 12 + tests)
 }
