@@ -71,7 +71,8 @@ fn is_silenced<Node: Key + Copy + Owned, Listener: Copy + Owned>(
   visit: Visit<Node, Listener>,
   known: Map<Node, Bool>,
 ) -> Bool {
-  known.get(visit.node) == true or known.get(visit.subject) == true
+  // The first test spares each holder two lookups when nothing is muted.
+  not known.is_empty() and (known.get(visit.node) == true or known.get(visit.subject) == true)
 }
 
 // Whether a visit's node and subject are on the route, and neither is at or below a muted node.
