@@ -227,14 +227,15 @@ These are proved of the calls that you make, whatever your handler does to the t
 
 ### What's only tested
 - tests/model.tests compares random runs with a plain model. Its handlers change the tree and the listeners, mute, unmute, post, dispatch and fail. It checks what the handler really hears, that circles are refused, and the whole queue and what's muted after each step. It also checks that a dispatch or a move keeps what the handler changed and changes nothing else of your state or listeners.
+- Other random runs there use no model. They check that a hovered node that isn't silent has heard its enter, that no click lands on a silent node, and that one hears only leaves and cancels.
 - Those runs have two pointers and a tracker on one router. tests/pointer.tests tries particular presses, drags, clicks and failures.
-- tests/muting.tests mutes nodes before and during hovers and drags, and moves holders into and out of muted panels and circles.
+- tests/muting.tests mutes and unmutes nodes before and during hovers, drags and clicks, and moves holders into and out of muted panels and circles.
 - route.tests and tests/circles.tests try circles of up to 100,000 nodes, as far again from the target.
 - tests/cost.tests counts the calls of the parent function (once for each node of a route that's walked, and never in a cancel or a clear) and of delegation tests, in small and large trees.
 - test/scale.stet runs trees of a million nodes or listeners, and fails if they take more than a minute of processor time. It takes about nine seconds, so it catches work that grows with the tree, but not a small slowdown.
 - test/large_values.stet does the same for large tests, listeners, events and state, and test/churn.stet for removing listeners in different orders.
 - test/tracker_copies.sh and test/focus_in_state.sh check that programs which copy a tracker or a pointer are refused, and that a router can be copied.
 - test/readme_drag.sh runs the drag and the click above, and compares what they print.
-- slow/release.sh releases programs whose listeners hold functions, each from a fresh project. It takes minutes, so `stet test --scripts` doesn't run it.
+- slow/release.sh releases programs whose listeners hold functions, and test/user_types.stet, each from a fresh project. It takes minutes, so `stet test --scripts` doesn't run it.
 
 Two things are checked at run time: the count of listeners that have ever been added can't overflow an Int, and no node can have 2^48 of them.

@@ -15,7 +15,7 @@ release() {
   cat > "$project/src/main.stet"
   (cd "$project" && stet add "$package" local/eventtree && stet release)
   "$project/out/main" > "$project/heard"
-  printf '%s\n' "$@" | diff - "$project/heard"
+  for line in "$@"; do echo "$line"; done | diff - "$project/heard"
 }
 
 # Prints a program whose listener has the type $1 and the value $2, and whose function is $3. Its
@@ -60,3 +60,5 @@ echo "$hover" | program Tip 'Tip { text: row_tip }' visit.listener.text |
 set -- 'enter row 1' 'press row 1' 'move row 1' 'release row 1' 'click row 1' 'leave row 1'
 echo "$drag" | program Tip 'Tip { text: row_tip }' visit.listener.text | release pointer "$@"
 echo "$drag" | program 'fn(Int) -> Text' row_tip visit.listener | release bare "$@"
+
+sed 's|^import eventtree|import local/eventtree|' test/user_types.stet | release kinds
