@@ -8,8 +8,8 @@ part of eventtree
 // The listeners that hear a press are its holders. They alone hear the moves that follow, and then
 // one release or cancel each. They hear those in the same order and with the same visits as the
 // press, whatever has become of the tree and the listeners, and can't stop them. A holder misses
-// the moves that are made while its node or its subject is silent, and then hears a cancel in place
-// of a release.
+// the moves that are made while its node or its subject is silent, and if that's so at the release,
+// it hears a cancel in its place.
 //
 // A call's steps are the cancels that are owed, the hover, its own event and any click. Each is
 // fixed when it begins. A target whose parents form a circle is refused before any of them, and
@@ -186,6 +186,12 @@ pub fn Pointer.press<Node, Event, Listener, State, E>(
       and send_ending.calls.size == old @holders.size
   } except [handle]
 
+  // As a `proved require` on `send_press`, this would be proved again in each user's release, which
+  // fails for some types.
+  claim before Pointer<Node, Event, Listener>.send_press<State>(then, _, _, _, _, _) {
+    then.held is none and then.holders.is_empty()
+  } except [handle]
+
   claim before Pointer<Node, Event, Listener>.send_press<State>(_, node, given, _, _, _) {
     Tracker.move_to returned _
       and Pointer.send_press never called
@@ -290,7 +296,7 @@ pub fn Pointer.release<Node, Event, Listener, State, E>(
 
 // Ends any press without a click, and sends its holders the cancel event. It leaves the hover
 // alone, and doesn't look at the tree. If the handler fails, call it again for the rest.
-pub fn Pointer.cancel<Node, Event, Listener, State, E>(
+pub inline fn Pointer.cancel<Node, Event, Listener, State, E>(
   edit self,
   edit state: State,
   edit router: Router<State, Node, Event, Listener>,
@@ -356,7 +362,10 @@ pub fn Pointer.clear<Node, Event, Listener, State, E>(
 
 // Sends the cancels that are owed, and then hovers over the target. It removes the press that's
 // held and returns it, so that any failure from here on ends that press.
-fn Pointer.approach<Node, Event, Listener, State, E>(
+//
+// This and `cancel` are `inline` for the sake of a user's release, which otherwise can't prove the
+// hover's claims for some types of state.
+inline fn Pointer.approach<Node, Event, Listener, State, E>(
   edit self,
   target: Node,
   edit state: State,
@@ -408,8 +417,6 @@ fn Pointer.send_press<Node, Event, Listener, State, E>(
   edit router: Router<State, Node, Event, Listener>,
   handle: Handler<State, Node, Event, Listener, E>,
 ) -> Outcome fails Cycle | E {
-  proved require @held is none and @holders.is_empty()
-
   spec route = (old router).route(old state, target) catch _ { [] }
   spec audible = (old router).audible(route)
   spec visits = way_down(old router.listeners, old state, audible, target, audible.size)
@@ -422,7 +429,7 @@ fn Pointer.send_press<Node, Event, Listener, State, E>(
       and press.audible_size == audible.size
       and press.is_prevented == result.is_prevented
   } else {
-    @held is none
+    identical(@held, old @held)
   }
 
   // It's delivered as a dispatch would be.
@@ -442,9 +449,12 @@ fn Pointer.send_press<Node, Event, Listener, State, E>(
     notify.calls.size < visits.size and identical(visit, visits[notify.calls.size])
   } except [handle]
 
-  claim @holders.size == notify.calls.size except [handle]
-  claim @holders.size <= visits.size
-    and every i in 0..@holders.size { is_next_after(visits[i], @holders, i) }
+  claim if route.is_empty() { identical(@holders, old @holders) }
+  claim route.is_empty() or @holders.size == notify.calls.size except [handle]
+  claim if not route.is_empty() {
+    @holders.size <= visits.size
+      and every i in 0..@holders.size { is_next_after(visits[i], @holders, i) }
+  }
 
   before = state  // As in `Router.dispatch`.
   nodes = router.route(before, target)
@@ -452,21 +462,22 @@ fn Pointer.send_press<Node, Event, Listener, State, E>(
   audible_size = audible_nodes.size
   var planned = plan_visits(router.listeners, before, audible_nodes, target), heard: Size = 0
   outcome = deliver(event, planned, edit heard, edit state, edit router, handle) catch failure {
-    @hold(planned, heard)
+    @holders = holders_among(planned, heard)
     fail failure
   }
 
-  @hold(planned, heard)
+  @holders = holders_among(planned, heard)
   @held = Press { route: nodes, audible_size, is_prevented: outcome.is_prevented }
   outcome
 }
 
-fn Pointer.hold(edit self, take planned: List<Visit<Node, Listener>>, heard: Size) {
-  proved require has_distinct_listeners(planned)
-
+fn holders_among<Node: Key + Copy + Owned, Listener: Copy + Owned>(
+  take planned: List<Visit<Node, Listener>>,
+  heard: Size,
+) -> List<Visit<Node, Listener>> {
   planned.truncate(heard)
   planned.reverse()
-  @holders = planned
+  planned
 }
 
 // Sends a move to each holder, unless its node or its subject is silent.
@@ -517,8 +528,6 @@ fn Pointer.send_release<Node, Event, Listener, State, E>(
   edit router: Router<State, Node, Event, Listener>,
   handle: Handler<State, Node, Event, Listener, E>,
 ) -> Click<Node>? fails Cycle | E {
-  proved require @held is none
-
   spec unmuted = (old router).audible(press.route[..press.audible_size])
 
   claim identical(self, Pointer { ..old self, holders: @holders })
