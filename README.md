@@ -219,7 +219,7 @@ These are proved of the calls that you make, whatever your handler does to the t
 ### Where the proofs stop
 - During a dispatch, or a tracker's or pointer's call, only your handler changes the listeners, what's muted or the queue of follow-ups, and its changes stay. That's tested, and only partly proved: dispatches and trackers never call `listen`, `mute`, `post` or the like, but a change made some other way could get past the proofs.
 - A pointer's enters and leaves stay balanced as a tracker's do, but from one call to the next that's only tested. So is its `is_inside`, and that each of its steps sees what the earlier ones changed.
-- The proofs are checked with Int for your types, and with the types of the demo and of the scripts in test/, which include functions, floats, Maps and `()`. Your release proves some of them again with your own types, which can take a minute. They take your parent function and tests as given, and suppose that those return. They rely on the claims of std and of `sorted`.
+- The proofs are checked with Int for your types, and with the types of the demo and of the scripts in test/, which include functions, floats, Maps and `()`. Your release proves some of them again with your own types, which can take a minute. That's been tried with many types, but can't be promised for all. The proofs take your parent function and tests as given, and suppose that those return. They rely on the claims of std and of `sorted`.
 - They see the handler through `notify`, a one-line function in delivery.stet. That it passes the call on, and that nothing goes round it, is only tested.
 - Whether a holder is silent for a drag's move or release is proved if its node and subject each lead up to a root. Where their parents have come to form a circle, it's only tested.
 - A parent function that gives new nodes forever has no circle and no root, and is followed until memory runs out.
@@ -236,6 +236,6 @@ These are proved of the calls that you make, whatever your handler does to the t
 - test/large_values.stet does the same for large tests, listeners, events and state, and test/churn.stet for removing listeners in different orders.
 - test/tracker_copies.sh and test/focus_in_state.sh check that programs which copy a tracker or a pointer are refused, and that a router can be copied.
 - test/readme_drag.sh runs the drag and the click above, and compares what they print.
-- slow/release.sh releases programs whose listeners hold functions, and test/user_types.stet, each from a fresh project. It takes minutes, so `stet test --scripts` doesn't run it.
+- slow/release.sh releases programs whose listeners hold functions, and test/user_types.stet, each from a fresh project. It takes minutes, so `stet test --scripts` doesn't run it. Run it after you change the code or its claims, since a user's release can fail where the package's own proofs pass.
 
 Two things are checked at run time: the count of listeners that have ever been added can't overflow an Int, and no node can have 2^48 of them.

@@ -45,8 +45,10 @@ fn Router.silence_of(self, state: State, visits: [Visit<Node, Listener>]) -> Map
   var known = Map<Node, Bool>()
   if @muted.is_empty() { return known }
   for done, visit in visits {
-    // Each answer so far is right, so a later walk can stop at it.
+    // No mute has been missed so far, so a later walk can stop at any node that's known.
     invariant misses_no_mute(known, @muted, node => @parent_of(state, node))
+
+    // And no node has been called silent that isn't.
     invariant invents_no_mute(known, @muted, node => @parent_of(state, node))
     invariant every seen in visits[..done] { known.has(seen.node) and known.has(seen.subject) }
 

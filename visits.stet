@@ -156,6 +156,7 @@ fn add_arrivals<State, Node: Key + Copy + Owned, Listener: Copy + Owned>(
   claim identical(arrivals, old arrivals + arrivals_at(entries, state, depth, node))
 
   for done, entry in entries {
+    // Each listener so far has had its turn, in order.
     invariant identical(arrivals, old arrivals + arrivals_at(entries[..done], state, depth, node))
 
     if entry.test is some(test) and not test(state, node) { continue }
