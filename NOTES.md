@@ -2,32 +2,29 @@
 
 ## Rules that must always hold
 1. A dispatched event goes from the root down to its target and back up, and each listener on the way
-   hears it once, in order, unless it's stopped. Nobody else hears it.
+   that isn't silent hears it once, in order, unless it's stopped. Nobody else hears it.
 2. Whatever a handler does to the tree, the listeners or what's muted, it changes only later events.
 3. Stopping an event never prevents its default, and preventing the default never stops it.
 4. An ancestor that listens on behalf of descendants only hears about ones that pass its test. For a
    leave, or a holder's move, release or cancel, that's the answer at the enter or the press.
-5. I never hear two enters or two leaves in a row for a node, nor a leave first, however I mute and
-   unmute.
-6. Once a pointer or focus is cleared, I've had a leave for every enter, even for removed nodes.
-7. An event costs no more because the rest of the tree is large or has many listeners.
-8. A posted event waits until I take it, and I take each once, oldest first.
-9. Wherever I keep a tracker or a pointer, no leave reaches me twice, and clearing it sends every
-   leave that it owes.
-10. A circle of parents of any length is refused, and never hangs my program.
-11. Each listener that hears a press hears exactly one release or cancel for it, before that pointer's
-    next press or by the time it's cleared. It's a cancel if the listener's node or subject is silent
-    when the release begins. Nobody else hears one.
-12. A press makes at most one click, and none if it was cancelled or prevented. A silent holder's
-    cancel in place of a release doesn't cancel the press.
-13. An event that I dispatch while a node is silent reaches none of that node's listeners, and nobody
-    on its behalf. A node is silent while it or any of its ancestors is muted.
-14. Muting and unmuting never add, lose or reorder a listener, or change its id.
-15. A click never lands on a node that was silent at the press, or is silent when the click begins.
+5. A node's enters and leaves alternate, starting with an enter, however I mute and unmute, and
+   wherever I keep the tracker or the pointer. Once that's cleared, I've had one leave for every
+   enter, even for removed nodes.
+6. An event costs no more because the rest of the tree is large or has many listeners.
+7. A posted event waits until I take it, and I take each once, oldest first.
+8. A circle of parents of any length is refused, and never hangs my program.
+9. Each listener that hears a press hears exactly one release or cancel for it, before that pointer's
+   next press or by the time it's cleared. It's a cancel if the listener's node or subject is silent
+   when the release begins. Nobody else hears one.
+10. A press makes at most one click, and none if it was cancelled or prevented, though a silent
+    holder's cancel doesn't cancel the press. The click never lands on a node that was silent at the
+    press, or is silent when the click begins.
+11. A node is silent while it or any of its ancestors is muted. An event that I dispatch then reaches
+    none of its listeners, and nobody on its behalf, but they all keep their order and their ids.
 
 ## Other rules
 - A node's delegated and plain listeners take their turns together, in the order they were added.
-- A node isn't its own descendant, so a delegated listener's own node is never put to its test.
+- A delegated listener's test is never put to its own node, or to a silent one.
 - Adding the same listener twice makes two listeners.
 - An event for a node with no parent, such as one removed since it was posted, visits only that node.
 - `forget` leaves alone the node's descendants, its posted events and the leaves that it's owed.
@@ -41,12 +38,9 @@
   node that both routes share, and its next move or clear first sends the leaves owed below that.
   A node whose late enters that move was to send doesn't count as shared. After a failed clear it
   has no target, but still owes the leaves that it didn't send.
-- A press's route is the one that it was dispatched along, after its call's cancels and hover.
 - Of a pointer's steps, only the hover, a dispatch and a click refuse a circle. So one that a
   handler makes doesn't fail a move or a release to the holders, or a click that was prevented. It
   does fail a click for which muting has left no node.
 - A holder whose parents have come to form a circle is silent if they lead to a muted node.
-- A silent node isn't put to a delegated listener's test.
-- A pointer's call that's refused for a circle doesn't send the cancels that are owed. They stay owed.
 - If a pointer's clear fails on a cancel, it has sent no leave, and the pointer is where it was.
 - A response to a cancel is ignored.
