@@ -60,14 +60,14 @@ fn exercise(large: Holder) {
   router.post(0, ballast(:posted_event, large))
   click = ballast(:dispatched_event, large)
   crossing = ballast(:tracker_event, large)
-  var pointer = Tracker<Int, Ballast, Ballast>.new(crossing, crossing)
+  var tracker = Tracker<Int, Ballast, Ballast>.new(crossing, crossing)
   for row in 1..=row_count {
     router.listen(row, [])
     router.unlisten(router.listen(0, []))
-    pointer.move_to(edit state, edit router, row, count)
+    tracker.move_to(edit state, edit router, row, count)
     _ = router.dispatch(edit state, row, click, count)
     router.forget(row)
-    pointer.clear(edit state, edit router, count)
+    tracker.clear(edit state, edit router, count)
   }
 
   // The row's listener and two of the root's each hear an enter, a click and a leave.

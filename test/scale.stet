@@ -56,20 +56,20 @@ fn count(
   :proceed
 }
 
-// Points at each target and clicks it, and then clears the pointer. Then does the same by a press,
+// Points at each target and clicks it, and then clears the tracker. Then does the same by a press,
 // a drag and a release.
 fn exercise(name: Str, take router: TallyRouter, targets: [Int], clicks: Int, enters: Int) {
   var state = State { ballast: List.filled(size, 0) }
-  var pointer = Tracker<Int, Event, ()>.new(:enter, :leave)
+  var tracker = Tracker<Int, Event, ()>.new(:enter, :leave)
   for node in 1..=size { router.post(node, :click) }
 
   start = Clock.monotonic()
   for target in targets {
-    pointer.move_to(edit state, edit router, target, count)
+    tracker.move_to(edit state, edit router, target, count)
     _ = router.dispatch(edit state, target, :click, count)
   }
 
-  pointer.clear(edit state, edit router, count)
+  tracker.clear(edit state, edit router, count)
   expected = Tally { clicks, enters, leaves: enters }
   if state.tally != expected { fail WrongTally { got: state.tally, expected } }
   Console.print("{name}: {Clock.monotonic() - start}")

@@ -28,16 +28,16 @@ test "a long circle far from the target refuses a dispatch and a move, but not a
 
 fn meet_long_circle() {
   var chain = Chain {}, router = ChainRouter.new(parent_of)
-  var pointer = Tracker<Int, Text, ()>.new("enter", "leave")
+  var tracker = Tracker<Int, Text, ()>.new("enter", "leave")
   router.listen(0, ())
-  pointer.move_to(edit chain, edit router, 0, handle)
+  tracker.move_to(edit chain, edit router, 0, handle)
   expect chain.heard == ["enter 0"]
 
   chain.parent_of_last = 100_000
   expect router.dispatch(edit chain, 0, "click", handle) fails Cycle {}
-  expect pointer.move_to(edit chain, edit router, 1, handle) fails Cycle {}
-  expect chain.heard == ["enter 0"] and pointer.target() == 0
+  expect tracker.move_to(edit chain, edit router, 1, handle) fails Cycle {}
+  expect chain.heard == ["enter 0"] and tracker.target() == 0
 
-  pointer.clear(edit chain, edit router, handle)
+  tracker.clear(edit chain, edit router, handle)
   expect chain.heard == ["enter 0", "leave 0"]
 }

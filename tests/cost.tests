@@ -40,7 +40,7 @@ fn expect_calls(size: Int, steps: [Step], parents: Int, tests: Int) {
   tested claim is_even.calls.size == tests
 
   var tree = Tree {}, router = TreeRouter.new(parent_of)
-  var pointer = Tracker<Int, Event, ()>.new(:enter, :leave)
+  var tracker = Tracker<Int, Event, ()>.new(:enter, :leave)
   var mouse = Pointer<Int, Event, ()>.new(:enter, :leave, :button)
   for node in 1..=size {
     router.listen(node, ())
@@ -50,14 +50,14 @@ fn expect_calls(size: Int, steps: [Step], parents: Int, tests: Int) {
   for step in steps {
     match step {
       :click(target) => _ = router.dispatch(edit tree, target, :click, handle)
-      :point(target) => pointer.move_to(edit tree, edit router, target, handle)
+      :point(target) => tracker.move_to(edit tree, edit router, target, handle)
       :move(target) => _ = mouse.move_to(edit tree, edit router, target, :button, handle)
       :press(target) => _ = mouse.press(edit tree, edit router, target, :button, handle)
       :release(target) => _ = mouse.release(edit tree, edit router, target, :button, :click, handle)
       :mute(node) => router.mute(node)
       :cancel => mouse.cancel(edit tree, edit router, handle)
       :clear => {
-        pointer.clear(edit tree, edit router, handle)
+        tracker.clear(edit tree, edit router, handle)
         mouse.clear(edit tree, edit router, handle)
       }
     }

@@ -44,16 +44,16 @@ test "a handler can dispatch at once, and a stop there doesn't stop its own even
 
 test "a follow-up outlasts every other call, even one that fails" {
   var screen = new_screen(), router = ScreenRouter.new(parent_of)
-  var pointer = Tracker<Text, Text, Action>.new("enter", "leave")
+  var tracker = Tracker<Text, Text, Action>.new("enter", "leave")
   router.post("menu", "first")
   router.unlisten(router.delegate("list", is_named(_, _, "row"), :once))
   router.forget("menu")
   router.listen("row 2", :post("row 1"))
   router.listen("row 2", :refuse)
   expect click(edit screen, edit router, "row 2") fails Refused {}
-  expect pointer.move_to(edit screen, edit router, "row 2", handle) fails Refused {}
-  expect pointer.clear(edit screen, edit router, handle) fails Refused {}
-  pointer.clear(edit screen, edit router, handle)
+  expect tracker.move_to(edit screen, edit router, "row 2", handle) fails Refused {}
+  expect tracker.clear(edit screen, edit router, handle) fails Refused {}
+  tracker.clear(edit screen, edit router, handle)
 
   // The listener posts for the click, the enter and the leave.
   expect router.next_posted() == ("menu", "first")

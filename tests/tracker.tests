@@ -4,7 +4,7 @@ import ./screen { Action, Refused, Screen, ScreenRouter, handle, is_named, new_s
 type App {
   screen: Screen = new_screen(),
   router: ScreenRouter = ScreenRouter.new(parent_of),
-  pointer: Tracker<Text, Text, Action> = Tracker.new("enter", "leave"),
+  tracker: Tracker<Text, Text, Action> = Tracker.new("enter", "leave"),
 }
 
 // Its listeners stop and prevent all that they can, which mustn't affect an enter or a leave.
@@ -15,12 +15,12 @@ fn watching(nodes: [Text]) -> App {
 }
 
 fn App.point(edit self, target: Text) -> Text {
-  @pointer.move_to(edit @screen, edit @router, target, handle)
+  @tracker.move_to(edit @screen, edit @router, target, handle)
   @screen.news()
 }
 
 fn App.clear(edit self) -> Text {
-  @pointer.clear(edit @screen, edit @router, handle)
+  @tracker.clear(edit @screen, edit @router, handle)
   @screen.news()
 }
 
@@ -29,11 +29,11 @@ test "a move leaves from the inside out, and enters from the outside in" {
   expect app.point("button") == "enter window, enter list, enter row 1, enter button"
   expect app.point("button") == ""
   expect app.point("row 2") == "leave button, leave row 1, enter row 2"
-  expect app.pointer.target() == "row 2"
-  expect app.pointer.is_inside("list") and not app.pointer.is_inside("row 1")
+  expect app.tracker.target() == "row 2"
+  expect app.tracker.is_inside("list") and not app.tracker.is_inside("row 1")
   expect app.point("list") == "leave row 2"
   expect app.clear() == "leave list, leave window"
-  expect app.clear() == "" and app.pointer.target() is none
+  expect app.clear() == "" and app.tracker.target() is none
 }
 
 test "a node that its own enter removes still gets its leave" {
@@ -65,7 +65,7 @@ test "a listener that missed the enter doesn't get the leave" {
   expect app.point("list") == "" and app.point("menu") == "enter menu"
 }
 
-test "a pointer and a focus don't disturb each other" {
+test "a hover and a focus don't disturb each other" {
   var app = watching(["menu"]), focus = Tracker<Text, Text, Action>.new("focus", "blur")
   focus.move_to(edit app.screen, edit app.router, "menu", handle)
   expect app.point("menu") == "focus menu, enter menu" and app.clear() == "leave menu"
@@ -98,5 +98,5 @@ test "a circle of parents refuses a move, but not a clear" {
   expect app.point("list") == "enter list"
   app.screen.parents["window"] = "list"
   expect app.point("menu") fails Cycle {}
-  expect app.pointer.target() == "list" and app.clear() == "leave list"
+  expect app.tracker.target() == "list" and app.clear() == "leave list"
 }
