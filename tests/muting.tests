@@ -1,122 +1,16 @@
-import eventtree { Cycle, ListenerId, Outcome, Pointer, Response, Router, Tracker, Visit }
-
-// What a listener does when it hears an event, besides noting it.
-type Reaction = mute(Text) | unmute(Text) | unmute_and_prevent(Text) | move(Text, Text) | refuse
-data Refused {}
-
-// Reactions are keyed by what's heard, such as "press W".
-data Screen {
-  parents: Map<Text, Text>,
-  reactions: Map<Text, Reaction> = Map(),
-  heard: List<Text> = [],
-  targets: List<Text> = [],
-}
-
-type Events = Router<Screen, Text, Text, Text>
-
-type App {
-  screen: Screen,
-  router: Events,
-  thumb_id: ListenerId<Text>,
-  tracker: Tracker<Text, Text, Text> = Tracker.new("enter", "leave"),
-  pointer: Pointer<Text, Text, Text> = Pointer.new("enter", "leave", "cancel"),
-  clicked: Text? = none,  // By the last release.
-}
-
-fn parent_of(screen: Screen, node: Text) -> Text? { screen.parents.get(node) }
-fn is_row(_screen: Screen, node: Text) -> Bool { node.starts_with("row") }
-
-fn handle(
-  edit screen: Screen,
-  edit router: Events,
-  event: Text,
-  visit: Visit<Text, Text>,
-) -> Response {
-  // R1 is the listener R with the subject "row 1".
-  row = visit.subject.strip_prefix("row ") else ""
-  words: Text = "{event} {visit.listener}{row}".trim()
-  screen.heard.push(words)
-  screen.targets.push(visit.target)
-  reaction = screen.reactions.get(words) else return :proceed
-  match reaction {
-    :mute(node) => router.mute(node)
-    :unmute(node) => router.unmute(node)
-    :unmute_and_prevent(node) => {
-      router.unmute(node)
-      return :prevent
-    }
-    :move(node, parent) => screen.parents[node] = parent
-    :refuse => fail Refused {}
-  }
-
-  :proceed
-}
-
-fn new_app() -> App {
-  parents: Map<Text, Text> = Map.of_pairs([
-    ("thumb", "window"),
-    ("list", "window"),
-    ("row 1", "list"),
-    ("row 2", "list"),
-    ("label", "row 1"),
-    ("icon", "row 1"),
-  ])
-
-  var router = Events.new(parent_of)
-  router.listen("window", "W", :capture)
-  thumb_id = router.listen("thumb", "T")
-  router.listen("label", "L")
-  router.delegate("list", is_row, "R")
-  App { screen: Screen { parents }, router, thumb_id }
-}
-
-// Returns what has been heard since the last time, as do the calls below.
-fn App.news(edit self) -> Text { replace(edit @screen.heard, []).join(", ") }
-
-// Whatever is muted, the event keeps its target, and is neither stopped nor prevented.
-fn App.dispatch(edit self, target: Text, event: Text = "") -> Text {
-  @screen.targets.clear()
-  expect @router.dispatch(edit @screen, target, event, handle) == Outcome {}
-  expect @screen.targets.all(seen => seen == target)
-  @news()
-}
-
-fn App.track(edit self, target: Text) -> Text {
-  @tracker.move_to(edit @screen, edit @router, target, handle)
-  @news()
-}
-
-fn App.move(edit self, target: Text) -> Text {
-  _ = @pointer.move_to(edit @screen, edit @router, target, "move", handle)
-  @news()
-}
-
-fn App.press(edit self, target: Text) -> Text {
-  _ = @pointer.press(edit @screen, edit @router, target, "press", handle)
-  @news()
-}
-
-fn App.release(edit self, target: Text) -> Text {
-  @clicked = @pointer.release(edit @screen, edit @router, target, "release", "click", handle)?.node
-  @news()
-}
-
-fn App.clear(edit self) -> Text {
-  @tracker.clear(edit @screen, edit @router, handle)
-  @pointer.clear(edit @screen, edit @router, handle)
-  @news()
-}
+import eventtree { Cycle }
+import ./screen { App, Refused, handle, new_app }
 
 test "a muted node keeps its listeners, and one unmute undoes two mutes" {
   var app = new_app()
   app.router.mute("thumb")
   app.router.mute("thumb")
   expect app.dispatch("thumb") == "W"
-  app.router.listen("thumb", "N")
+  app.listen("thumb", "N")
   expect app.dispatch("thumb") == "W"
   app.router.unmute("thumb")
   expect app.dispatch("thumb") == "W, T, N"
-  expect app.router.unlisten(app.thumb_id) and app.dispatch("thumb") == "W, N"
+  expect app.router.unlisten(app.ids["T"]) and app.dispatch("thumb") == "W, N"
 }
 
 test "a muted panel silences what's in it, without muting that" {
@@ -166,7 +60,7 @@ test "a muted root silences everyone, and a follow-up goes by what's muted when 
 test "a node stays muted when its last listener is removed" {
   var app = new_app()
   app.router.mute("thumb")
-  expect app.router.unlisten(app.thumb_id) and app.router.is_muted("thumb")
+  expect app.router.unlisten(app.ids["T"]) and app.router.is_muted("thumb")
   app.router.unmute("thumb")
   expect app.dispatch("thumb") == "W"
 }
@@ -201,7 +95,7 @@ test "a silent node is still pressed, but its parent is clicked" {
   app.router.mute("thumb")
   expect app.press("thumb") == "enter W, press W" and app.pointer.pressed() == "thumb"
   expect app.move("thumb") == "move W"
-  expect app.release("thumb") == "release W, click W" and app.clicked == "window"
+  expect app.release("thumb") == "release W, click W" and app.click?.node == "window"
   expect app.clear() == "leave W"
 }
 
@@ -219,7 +113,7 @@ test "a holder that falls silent still hears a cancel, but no release or click" 
   var app = new_app()
   app.screen.reactions["press T"] = :mute("thumb")
   expect app.press("thumb") == "enter W, enter T, press W, press T"
-  expect app.release("thumb") == "release W, cancel T, click W" and app.clicked == "window"
+  expect app.release("thumb") == "release W, cancel T, click W" and app.click?.node == "window"
   app.router.unmute("thumb")
   expect app.press("thumb") == "press W, press T"
   expect app.clear() == "cancel W, cancel T, leave T, leave W"
@@ -335,8 +229,8 @@ test "a pointer's hover sends late enters, to the listeners as they are now" {
   var app = new_app()
   app.router.mute("thumb")
   expect app.move("thumb") == "enter W, move W"
-  app.router.unlisten(app.thumb_id)
-  app.router.listen("thumb", "N")
+  app.router.unlisten(app.ids["T"])
+  app.listen("thumb", "N")
   app.router.unmute("thumb")
   expect app.move("thumb") == "enter N, move W, move N"
   expect app.clear() == "leave N, leave W"
@@ -348,10 +242,11 @@ test "a click goes to the deepest node above the muted ones, if there is one" {
   expect app.press("label") == "enter W, enter R1, press W, press R1"
   expect app.pointer.pressed() == "label"
   expect app.release("label") == "release W, release R1, click W, click R1"
-  expect app.clicked == "row 1" and app.screen.targets.last_items(2) == ["row 1", "row 1"]
+  expect app.click?.node == "row 1"
+  expect app.screen.visits.last_items(2).map(visit => visit.target) == ["row 1", "row 1"]
   app.router.mute("window")
   expect app.press("label") == ""
-  expect app.release("label") == "" and app.clicked is none
+  expect app.release("label") == "" and app.click is none
 }
 
 test "a node that was pressed while it was muted isn't clicked once it's unmuted" {
@@ -359,9 +254,10 @@ test "a node that was pressed while it was muted isn't clicked once it's unmuted
   app.router.mute("thumb")
   expect app.press("thumb") == "enter W, press W"
   app.router.unmute("thumb")
-  expect app.release("thumb") == "enter T, release W, click W" and app.clicked == "window"
+  expect app.release("thumb") == "enter T, release W, click W" and app.click?.node == "window"
   expect app.press("thumb") == "press W, press T"
-  expect app.release("thumb") == "release W, release T, click W, click T" and app.clicked == "thumb"
+  expect app.release("thumb") == "release W, release T, click W, click T"
+    and app.click?.node == "thumb"
 }
 
 test "a mute that's undone during a drag doesn't move the click, but one during the release does" {
@@ -370,10 +266,11 @@ test "a mute that's undone during a drag doesn't move the click, but one during 
   app.router.mute("thumb")
   expect app.move("thumb") == "move W"
   app.router.unmute("thumb")
-  expect app.release("thumb") == "release W, release T, click W, click T" and app.clicked == "thumb"
+  expect app.release("thumb") == "release W, release T, click W, click T"
+    and app.click?.node == "thumb"
   expect app.press("thumb") == "press W, press T"
   app.screen.reactions["release W"] = :mute("thumb")
-  expect app.release("thumb") == "release W, release T, click W" and app.clicked == "window"
+  expect app.release("thumb") == "release W, release T, click W" and app.click?.node == "window"
 }
 
 test "a mute moves the click only if it's there when the press, the release or the click begins" {
@@ -392,7 +289,7 @@ test "a mute moves the click only if it's there when the press, the release or t
   app.screen.reactions[unmuted_on] = :unmute("row 1")
   _ = app.press("label")
   _ = app.release("icon")
-  expect app.clicked == clicked and not app.router.is_muted("row 1")
+  expect app.click?.node == clicked and not app.router.is_muted("row 1")
 }
 
 test "a circle that a release makes is refused, even if muting leaves nothing to click" {
@@ -410,7 +307,8 @@ test "a silent holder hears a cancel in place of its release, and its response i
   }
 
   app.router.mute("row 1")
-  expect app.release("label") == "release W, cancel L, cancel R1, click W" and app.clicked == "list"
+  expect app.release("label") == "release W, cancel L, cancel R1, click W"
+    and app.click?.node == "list"
   expect app.clear() == "leave L, leave R1, leave W"
 }
 
@@ -418,7 +316,7 @@ test "a holder that isn't silent can still prevent the click, after another's ca
   var app = app_with_label_pressed()
   app.screen.reactions["release R1"] = :unmute_and_prevent("label")
   app.router.mute("label")
-  expect app.release("label") == "release W, cancel L, release R1" and app.clicked is none
+  expect app.release("label") == "release W, cancel L, release R1" and app.click is none
 }
 
 test "who hears a cancel is fixed after the release's hover, by where each holder is then" {

@@ -1,112 +1,15 @@
-import eventtree { Click, Cycle, Outcome, Pointer, Response, Router, Visit }
+import eventtree { Click, Cycle, Outcome }
+import ./screen { App, Refused, ScreenPointer, handle, new_app }
 
-// What a listener does when it hears an event, besides noting it.
-type Reaction = answer(Response) | move(Text, Text) | replace_row | refuse
-data Refused {}
-
-// Reactions are keyed by what's heard, such as "press W".
-data Screen {
-  parents: Map<Text, Text>,
-  reactions: Map<Text, Reaction> = Map(),
-  heard: List<Text> = [],
-  visits: List<Visit<Text, Text>> = [],
-}
-
-type Events = Router<Screen, Text, Text, Text>
-type Mouse = Pointer<Text, Text, Text>
-
-type App {
-  screen: Screen,
-  router: Events,
-  pointer: Mouse = Mouse.new("enter", "leave", "cancel"),
-  outcome: Outcome = Outcome {},  // Of the last press or move.
-  click: Click<Text>? = none,     // Of the last release.
-}
-
-fn parent_of(screen: Screen, node: Text) -> Text? { screen.parents.get(node) }
-
-fn is_row(screen: Screen, node: Text) -> Bool {
-  screen.parents.has(node) and node.starts_with("row")
-}
-
-fn handle(
-  edit screen: Screen,
-  edit router: Events,
-  event: Text,
-  visit: Visit<Text, Text>,
-) -> Response {
-  // R1 is the listener R with the subject "row 1".
-  row = visit.subject.strip_prefix("row ") else ""
-  words = "{event} {visit.listener}{row}"
-  screen.heard.push(words)
-  screen.visits.push(visit)
-  reaction = screen.reactions.get(words) else return :proceed
-  match reaction {
-    :answer(response) => return response
-    :move(node, parent) => screen.parents[node] = parent
-    :replace_row => {
-      screen.parents.swap_remove(visit.subject)
-      router.unlisten(visit.id)
-      router.listen("list", "N")
-    }
-    :refuse => fail Refused {}
-  }
-
-  :proceed
-}
-
-fn new_app() -> App {
-  parents: Map<Text, Text> = Map.of_pairs([
-    ("thumb", "window"),
-    ("list", "window"),
-    ("row 1", "list"),
-    ("row 2", "list"),
-    ("label", "row 1"),
-    ("icon", "row 1"),
-  ])
-
-  var router = Events.new(parent_of)
-  router.listen("window", "W", :capture)
-  router.listen("thumb", "T")
-  router.delegate("list", is_row, "R")
-  App { screen: Screen { parents }, router }
-}
-
-// Replaces all of the reactions.
-fn App.react(edit self, heard: [Text], reaction: Reaction) {
-  @screen.reactions = Map.of(heard, words => (words, reaction))
-}
-
-// Returns what has been heard since the last time, as do the calls below.
-fn App.news(edit self) -> Text { replace(edit @screen.heard, []).join(", ") }
-
-fn App.move(edit self, target: Text) -> Text {
-  @outcome = @pointer.move_to(edit @screen, edit @router, target, "move", handle)
-  @news()
-}
-
-fn App.press(edit self, target: Text) -> Text {
-  @outcome = @pointer.press(edit @screen, edit @router, target, "press", handle)
-  @news()
-}
-
-fn App.release(edit self, target: Text) -> Text {
-  @click = @pointer.release(edit @screen, edit @router, target, "release", "click", handle)
-  @news()
-}
-
-fn App.cancel(edit self) -> Text {
-  @pointer.cancel(edit @screen, edit @router, handle)
-  @news()
-}
-
-fn App.clear(edit self) -> Text {
-  @pointer.clear(edit @screen, edit @router, handle)
-  @news()
+// Here the label has no listener, so a press on it is only heard further up.
+fn app_without_l() -> App {
+  var app = new_app()
+  app.router.unlisten(app.ids["L"])
+  app
 }
 
 test "a drag goes to the holders, wherever it leads" {
-  var app = new_app()
+  var app = app_without_l()
   expect app.press("thumb") == "enter W, enter T, press W, press T"
   expect app.move("label") == "leave T, enter R1, move W, move T"
   expect app.screen.visits.last_items(2).all(visit => visit.target == "thumb")
@@ -117,7 +20,7 @@ test "a drag goes to the holders, wherever it leads" {
 }
 
 test "a click lands on the deepest node that the two routes share" {
-  var app = new_app()
+  var app = app_without_l()
   expect app.press("label") == "enter W, enter R1, press W, press R1"
   expect app.release("icon") == "release W, release R1, click W, click R1"
   expect app.click?.node == "row 1"
@@ -128,7 +31,7 @@ test "a click lands on the deepest node that the two routes share" {
 }
 
 test "a stop cuts short a press or a click, but not a drag or a release" {
-  var app = new_app()
+  var app = app_without_l()
   app.react(["press W"], :answer(:stop))
   expect app.press("label") == "enter W, enter R1, press W" and app.outcome.is_stopped
   expect app.release("label") == "release W, click W, click R1"
@@ -141,7 +44,7 @@ test "a stop cuts short a press or a click, but not a drag or a release" {
 }
 
 test "preventing a press or a release prevents the click, and preventing a move doesn't" {
-  var app = new_app()
+  var app = app_without_l()
   app.react(["press T"], :answer(:prevent))
   expect app.press("thumb") == "enter W, enter T, press W, press T"
   expect app.release("thumb") == "release W, release T" and app.click is none
@@ -157,7 +60,7 @@ test "preventing a press or a release prevents the click, and preventing a move 
 }
 
 test "a holder that's removed still hears the drag and the release" {
-  var app = new_app()
+  var app = app_without_l()
   app.react(["press R1"], :replace_row)
   expect app.press("label") == "enter W, enter R1, press W, press R1"
   expect app.move("row 2") == "leave R1, move W, move R1"
@@ -166,7 +69,7 @@ test "a holder that's removed still hears the drag and the release" {
 }
 
 test "holders hear a drag and a cancel with the visits of the press" {
-  var app = new_app()
+  var app = app_without_l()
   expect app.move("label") == "enter W, enter R1, move W, move R1"
   expect app.press("label") == "press W, press R1"
   pressed = copy app.screen.visits.last_items(2)
@@ -178,13 +81,13 @@ test "holders hear a drag and a cancel with the visits of the press" {
 }
 
 test "a press that nobody hears is still held" {
-  var app = new_app()
+  var app = app_without_l()
   expect app.press("desktop") == "" and app.pointer.pressed() == "desktop"
   expect app.move("thumb") == "enter W, enter T"
 }
 
 test "another press, a clear and a cancel each end a press" {
-  var app = new_app()
+  var app = app_without_l()
   expect app.press("thumb") == "enter W, enter T, press W, press T"
   expect app.press("label") == "cancel W, cancel T, leave T, enter R1, press W, press R1"
   expect app.clear() == "cancel W, cancel R1, leave R1, leave W"
@@ -196,7 +99,7 @@ test "another press, a clear and a cancel each end a press" {
 }
 
 test "a failed release or press leaves a cancel owed to each holder that had no release" {
-  var app = new_app()
+  var app = app_without_l()
   expect app.press("thumb") == "enter W, enter T, press W, press T"
   app.react(["release W", "press W"], :refuse)
   expect app.release("thumb") fails Refused {}
@@ -208,7 +111,7 @@ test "a failed release or press leaves a cancel owed to each holder that had no 
 }
 
 test "a press outlasts a refused release, and clicks by its route as it was" {
-  var app = new_app()
+  var app = app_without_l()
   expect app.press("label") == "enter W, enter R1, press W, press R1"
   app.screen.parents["list"] = "row 2"
   expect app.release("row 2") fails Cycle {}
@@ -220,14 +123,14 @@ test "a press outlasts a refused release, and clicks by its route as it was" {
 }
 
 test "there's no click if the roots differ, even on the node that was pressed" {
-  var app = new_app()
+  var app = app_without_l()
   _ = app.press("thumb")
   app.react(["release T"], :move("window", "desktop"))
   expect app.release("thumb") == "release W, release T" and app.click is none
 }
 
 test "a circle that the hover makes is only met by the click" {
-  var app = new_app()
+  var app = app_without_l()
   _ = app.press("thumb")
   app.react(["enter R1"], :move("list", "label"))
   expect app.release("label") fails Cycle {}
@@ -236,7 +139,7 @@ test "a circle that the hover makes is only met by the click" {
 }
 
 test "each step of a press sees what the ones before it changed" {
-  var app = new_app()
+  var app = app_without_l()
   _ = app.press("thumb")
   app.screen.reactions["cancel T"] = :move("label", "row 2")
   app.screen.reactions["enter R2"] = :move("label", "thumb")
@@ -249,7 +152,7 @@ test "a failure during a drag ends the press, and every holder is cancelled" {
     ("move W", "leave T, enter R1, move W", "move W, move R1"),
   )
 
-  var app = new_app()
+  var app = app_without_l()
   _ = app.press("thumb")
   app.react([failing], :refuse)
   expect app.move("label") fails Refused {}
@@ -259,7 +162,7 @@ test "a failure during a drag ends the press, and every holder is cancelled" {
 }
 
 test "a clear that fails on a cancel leaves the rest owed, even past a refused call" {
-  var app = new_app()
+  var app = app_without_l()
   _ = app.press("thumb")
   app.react(["cancel W"], :refuse)
   expect app.clear() fails Refused {}
@@ -272,7 +175,7 @@ test "a clear that fails on a cancel leaves the rest owed, even past a refused c
 }
 
 test "pointers that share a router each have their own press" {
-  var app = new_app(), finger = Mouse.new("over", "out", "lost")
+  var app = app_without_l(), finger = ScreenPointer.new("over", "out", "lost")
   _ = app.press("thumb")
   _ = finger.press(edit app.screen, edit app.router, "label", "touch", handle)
   expect app.news() == "over W, over R1, touch W, touch R1"
@@ -283,8 +186,8 @@ test "pointers that share a router each have their own press" {
 }
 
 test "a pointer that's overwritten sends nothing" {
-  var app = new_app()
+  var app = app_without_l()
   _ = app.press("thumb")
-  app.pointer = Mouse.new("enter", "leave", "cancel")
+  app.pointer = ScreenPointer.new("enter", "leave", "cancel")
   expect app.clear() == ""
 }

@@ -1,11 +1,5 @@
-import eventtree { Cycle, Tracker }
-import ./screen { Action, Refused, Screen, ScreenRouter, handle, is_named, new_screen, parent_of }
-
-type App {
-  screen: Screen = new_screen(),
-  router: ScreenRouter = ScreenRouter.new(parent_of),
-  tracker: Tracker<Text, Text, Action> = Tracker.new("enter", "leave"),
-}
+import eventtree { Cycle }
+import ./screen { App, Refused, ScreenTracker, handle, is_named }
 
 // Its listeners stop and prevent all that they can, which mustn't affect an enter or a leave.
 fn watching(nodes: [Text]) -> App {
@@ -14,89 +8,79 @@ fn watching(nodes: [Text]) -> App {
   app
 }
 
-fn App.point(edit self, target: Text) -> Text {
-  @tracker.move_to(edit @screen, edit @router, target, handle)
-  @screen.news()
-}
-
-fn App.clear(edit self) -> Text {
-  @tracker.clear(edit @screen, edit @router, handle)
-  @screen.news()
-}
-
 test "a move leaves from the inside out, and enters from the outside in" {
-  var app = watching(["window", "list", "row 1", "row 2", "button"])
-  expect app.point("button") == "enter window, enter list, enter row 1, enter button"
-  expect app.point("button") == ""
-  expect app.point("row 2") == "leave button, leave row 1, enter row 2"
+  var app = watching(["window", "list", "row 1", "row 2", "label"])
+  expect app.track("label") == "enter window, enter list, enter row 1, enter label"
+  expect app.track("label") == ""
+  expect app.track("row 2") == "leave label, leave row 1, enter row 2"
   expect app.tracker.target() == "row 2"
   expect app.tracker.is_inside("list") and not app.tracker.is_inside("row 1")
-  expect app.point("list") == "leave row 2"
+  expect app.track("list") == "leave row 2"
   expect app.clear() == "leave list, leave window"
   expect app.clear() == "" and app.tracker.target() is none
 }
 
 test "a node that its own enter removes still gets its leave" {
-  var app = watching(["button"])
+  var app = watching(["label"])
   app.router.listen("row 1", :remove("row 1"))
-  expect app.point("button") == "enter row 1, enter button"
-  expect app.clear() == "leave button, leave row 1"
+  expect app.track("label") == "enter row 1, enter label"
+  expect app.clear() == "leave label, leave row 1"
 }
 
 test "a delegated listener gets the leave of a node that no longer passes its test" {
   var app = App {}
   app.router.delegate("list", is_named(_, _, "row"), :answer(:proceed))
-  expect app.point("button") == "enter row 1"
+  expect app.track("label") == "enter row 1"
   app.screen.parents.swap_remove("row 1")
-  expect app.point("row 2") == "leave row 1, enter row 2"
+  expect app.track("row 2") == "leave row 1, enter row 2"
 }
 
 test "a node that has moved is left before it's entered again" {
-  var app = watching(["menu", "row 1", "button"])
-  expect app.point("button") == "enter row 1, enter button"
-  app.screen.parents["button"] = "menu"
-  expect app.point("button") == "leave button, leave row 1, enter menu, enter button"
+  var app = watching(["thumb", "row 1", "label"])
+  expect app.track("label") == "enter row 1, enter label"
+  app.screen.parents["label"] = "thumb"
+  expect app.track("label") == "leave label, leave row 1, enter thumb, enter label"
 }
 
 test "a listener that missed the enter doesn't get the leave" {
   var app = App {}
-  expect app.point("menu") == ""
-  app.router.listen("menu", :answer(:proceed))
-  expect app.point("list") == "" and app.point("menu") == "enter menu"
+  expect app.track("thumb") == ""
+  app.router.listen("thumb", :answer(:proceed))
+  expect app.track("list") == "" and app.track("thumb") == "enter thumb"
 }
 
 test "a hover and a focus don't disturb each other" {
-  var app = watching(["menu"]), focus = Tracker<Text, Text, Action>.new("focus", "blur")
-  focus.move_to(edit app.screen, edit app.router, "menu", handle)
-  expect app.point("menu") == "focus menu, enter menu" and app.clear() == "leave menu"
+  var app = watching(["thumb"]), focus = ScreenTracker.new("focus", "blur")
+  focus.move_to(edit app.screen, edit app.router, "thumb", handle)
+  expect app.track("thumb") == "focus thumb, enter thumb" and app.clear() == "leave thumb"
   focus.clear(edit app.screen, edit app.router, handle)
-  expect app.screen.news() == "blur menu"
+  expect app.screen.news() == "blur thumb"
 }
 
 test "a click's handler can move a focus that's kept beside the state" {
-  var app = watching(["menu", "list"]), focus = Tracker<Text, Text, Action>.new("focus", "blur")
-  for target in ["menu", "row 1"] {
+  var app = watching(["thumb", "list"]), focus = ScreenTracker.new("focus", "blur")
+  for target in ["thumb", "row 1"] {
     _ = app.router.dispatch(edit app.screen, target, "click", (screen, router, _, visit) => {
       focus.move_to(edit screen, edit router, visit.node, handle)
       :stop
     })
   }
 
-  expect app.screen.news() == "focus menu, blur menu, focus list"
+  expect app.screen.news() == "focus thumb, blur thumb, focus list"
 }
 
 test "a handler's failure neither loses a leave nor repeats one" {
-  var app = watching(["list", "button"])
+  var app = watching(["list", "label"])
   app.router.listen("row 1", :refuse)
-  expect app.point("button") fails Refused {}
+  expect app.track("label") fails Refused {}
   expect app.clear() fails Refused {}
   expect app.clear() == "enter list, enter row 1, leave row 1, leave list"
 }
 
 test "a circle of parents refuses a move, but not a clear" {
   var app = watching(["list"])
-  expect app.point("list") == "enter list"
+  expect app.track("list") == "enter list"
   app.screen.parents["window"] = "list"
-  expect app.point("menu") fails Cycle {}
+  expect app.track("thumb") fails Cycle {}
   expect app.tracker.target() == "list" and app.clear() == "leave list"
 }
