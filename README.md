@@ -226,8 +226,8 @@ These are proved of the calls that you make, whatever your handler does to the t
 - The proofs are about one tracker or pointer that's used with one router. It's the compiler that refuses a copy of one, and it lets a .tests file make one by writing `copy`.
 
 ### What's only tested
-- tests/model.tests compares random runs with a plain model. Its handlers change the tree and the listeners, mute, unmute, post, dispatch and fail. It checks what the handler really hears, that circles are refused, and the whole queue and what's muted after each step. It also checks that a dispatch or a move keeps what the handler changed and changes nothing else of your state or listeners.
-- Other random runs there use no model. They check that a hovered node that isn't silent has heard its enter, that no click lands on a silent node, and that one hears only leaves and cancels.
+- tests/random_runs/model.tests compares random runs with a plain model. Its handlers change the tree and the listeners, mute, unmute, post, dispatch and fail. It checks what the handler really hears, that circles are refused, and the whole queue and what's muted after each step. It also checks that a dispatch or a move keeps what the handler changed and changes nothing else of your state or listeners.
+- The random runs in tests/random_runs/rules.tests use no model. They check that a hovered node that isn't silent has heard its enter, that no click lands on a silent node, and that one hears only leaves and cancels.
 - Those runs have two pointers and a tracker on one router. tests/pointer.tests tries particular presses, drags, clicks and failures.
 - tests/muting.tests mutes and unmutes nodes before and during hovers, drags and clicks, and moves holders into and out of muted panels and circles.
 - route.tests and tests/circles.tests try circles of up to 100,000 nodes, as far again from the target.
