@@ -1,6 +1,6 @@
 #!/bin/sh
 # A program keeps its focus in its state, and passes it on from a handler by copying it out and
-# storing it back. It must be refused for that copy, or else hear balanced enters and leaves.
+# storing it back. That would send leaves twice, so it must be refused for that copy.
 set -eu
 mkdir -p tmp
 folder=$(mktemp -d tmp/focus_in_state_XXXXXX)
@@ -43,17 +43,10 @@ fn main() {
 }
 END
 
-if ! stet build "$folder/main.stet" --dev -o "$folder/main" > "$folder/log" 2>&1; then
-  cat "$folder/log"
-  grep -q "error: .*Tracker.*can't be copied" "$folder/log"
-  exit
+if stet build "$folder/main.stet" --dev -o "$folder/main" > "$folder/log" 2>&1; then
+  echo "A program that copies its focus was built."
+  exit 1
 fi
 
-"$folder/main" > "$folder/heard"
-cat "$folder/heard"
-for node in menu label field; do
-  grep " $node\$" "$folder/heard" | tr -d '\n' | grep -Eqx "(focus ${node}blur $node)+" || {
-    echo "The focuses and blurs of $node aren't balanced."
-    exit 1
-  }
-done
+cat "$folder/log"
+grep -q "error: .*Tracker.*can't be copied" "$folder/log"
