@@ -25,7 +25,7 @@ fn deliver<Node: Key + Copy + Owned, Event: Owned, Listener: Copy + Owned, State
 
   claim before notify<Node, Event, Listener>(_, next, _, _, _) {
     every notify<Node, Event, Listener>(_, earlier, _, _, _) returned _ {
-      if has_distinct_listeners(planned) { next.id != earlier.id }
+      if has_one_visit_per_listener(planned) { next.id != earlier.id }
     }
   } except [handle]
 

@@ -25,7 +25,7 @@ pub unique type Pointer<Node: Key + Copy + Owned, Event: Owned, Listener: Copy +
   holders: List<Visit<Node, Listener>> = [],
 }
   // No listener is owed two releases or cancels.
-  claim has_distinct_listeners(@holders)
+  claim has_one_visit_per_listener(@holders)
   claim if @held is some(press) { press.route.size > 0 }
   claim every pub method {
     identical(@cancel_event, old @cancel_event)

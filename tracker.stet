@@ -19,7 +19,7 @@ pub unique type Tracker<Node: Key + Copy + Owned, Event: Owned, Listener: Copy +
   owed: List<Arrival<Node, Listener>> = [],  // The enters that have had no leave, oldest first.
 } where announced <= inside.size
   // No listener has had two enters for a node without a leave between them.
-  claim has_no_repeats(@owed)
+  claim has_one_arrival_per_listener_and_node(@owed)
   claim is_outermost_first(@owed)
   claim every arrival in @owed {
     if arrival.depth < @inside.size {
@@ -176,7 +176,7 @@ pub fn Tracker.move_to<Node, Event, Listener, State, E>(
   // The proof passes without these steps, but takes much longer.
   spec stayed = @owed
   prove identical(arrivals, enters) and kept == shared and nodes == route
-  prove has_no_repeats(stayed + arrivals)
+  prove has_one_arrival_per_listener_and_node(stayed + arrivals)
   for at, arrival in arrivals {
     invariant Tracker.send_enter.calls.size == at and identical(@owed, stayed + arrivals[..at])
 
