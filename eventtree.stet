@@ -11,9 +11,9 @@ import ./dispatch_plan { plan_visits, way_down, way_up }
 import ./enter_plan {
   Arrival, has_one_arrival_per_listener_and_node, is_outermost_first, plan_arrivals, way_in,
 }
+import ./holder_silence { HolderSilence }
 import ./listeners { Entry, Listeners }
 import ./route { is_distinct, is_route, route_to, shared_size }
-import ./silence { invents_no_mute, look_up, misses_no_mute, route_is_unmuted }
 import ./visits { has_one_visit_per_listener, was_asked_for }
 
 pub type Cycle = route.Cycle

@@ -488,8 +488,8 @@ fn Pointer.send_drag<Node, Event, Listener, State, E>(
   edit router: Router<State, Node, Event, Listener>,
   handle: Handler<State, Node, Event, Listener, E>,
 ) -> Outcome fails E {
-  spec found = (old router).silence_of(old state, @holders)
-  spec hearers = @holders.filter(visit => not is_silenced(visit, found))
+  spec silence_at_start = (old router).silence_of(old state, @holders)
+  spec hearers = @holders.filter(visit => not silence_at_start.covers(visit))
 
   claim fails == (notify failed _) except [handle]
   claim before notify { notify never failed _ } except [handle]
@@ -498,7 +498,7 @@ fn Pointer.send_drag<Node, Event, Listener, State, E>(
   } except [handle]
 
   // A holder is passed over exactly when there's a muted node on the route to its node or subject.
-  claim (old router).tells_who_is_silent(old state, @holders, found)
+  claim (old router).tells_who_is_silent(old state, @holders, silence_at_start)
 
   claim if succeeds { notify.calls.size == hearers.size and not result.is_stopped } except [handle]
   claim if succeeds {
@@ -506,10 +506,10 @@ fn Pointer.send_drag<Node, Event, Listener, State, E>(
   } except [handle]
 
   before = state  // As in `Router.dispatch`.
-  known = router.silence_of(before, @holders)
+  silence = router.silence_of(before, @holders)
   var outcome = Outcome {}
   for visit in reverse @holders {
-    if is_silenced(visit, known) { continue }
+    if silence.covers(visit) { continue }
     response = notify(event, visit, edit state, edit router, handle)
     if response.prevents { outcome.is_prevented = true }
   }
@@ -528,7 +528,7 @@ fn Pointer.send_release<Node, Event, Listener, State, E>(
   edit router: Router<State, Node, Event, Listener>,
   handle: Handler<State, Node, Event, Listener, E>,
 ) -> Click<Node>? fails Cycle | E {
-  spec unmuted = (old router).audible(press.route[..press.audible_size])
+  spec audible = (old router).audible(press.route[..press.audible_size])
 
   claim identical(self, Pointer { ..old self, holders: @holders })
   claim if succeeds { notify never failed _ and @holders.is_empty() } except [handle]
@@ -555,7 +555,7 @@ fn Pointer.send_release<Node, Event, Listener, State, E>(
       and Pointer.let_go returned _
       and Router.send_click never called
       and send_ending.calls.size == old @holders.size
-      and pressed == unmuted
+      and pressed == audible
       and node == target
       and identical(given, click)
   } except [handle]
@@ -579,10 +579,10 @@ fn Pointer.send_release<Node, Event, Listener, State, E>(
 
   claim never uses notify except [Pointer.let_go, Router.send_click, handle]
 
-  clickable = router.audible(press.route[..press.audible_size])
+  audible_nodes = router.audible(press.route[..press.audible_size])
   outcome = @let_go(event, edit state, edit router, handle)
   if press.is_prevented or outcome.is_prevented { return none }
-  router.send_click(edit state, clickable, target, click, handle)
+  router.send_click(edit state, audible_nodes, target, click, handle)
 }
 
 // Sends each holder the release, or a cancel if its node or its subject is silent.
@@ -593,7 +593,7 @@ fn Pointer.let_go<Node, Event, Listener, State, E>(
   edit router: Router<State, Node, Event, Listener>,
   handle: Handler<State, Node, Event, Listener, E>,
 ) -> Outcome fails E {
-  spec found = (old router).silence_of(old state, old @holders)
+  spec silence_at_start = (old router).silence_of(old state, old @holders)
 
   claim identical(self, Pointer { ..old self, holders: @holders })
   claim fails == (notify failed _) except [handle]
@@ -602,32 +602,32 @@ fn Pointer.let_go<Node, Event, Listener, State, E>(
   claim remain_after(@holders, old @holders, send_ending.calls.size) except [handle]
   claim before send_ending<Node, Event, Listener>(given, visit, _, _, _) {
     is_next_after(visit, old @holders, send_ending.calls.size)
-      and if is_silenced(visit, found) {
+      and if silence_at_start.covers(visit) {
         identical(given, old @cancel_event)
       } else {
         identical(given, event)
       }
   } except [handle]
 
-  claim (old router).tells_who_is_silent(old state, old @holders, found)
+  claim (old router).tells_who_is_silent(old state, old @holders, silence_at_start)
 
   // A response to a cancel is ignored.
   claim if succeeds {
     result.is_prevented
       == any send_ending<Node, Event, Listener>(_, visit, _, _, _) returned response {
-        response is :prevent | :stop_and_prevent and not is_silenced(visit, found)
+        response is :prevent | :stop_and_prevent and not silence_at_start.covers(visit)
       }
   } except [handle]
 
   claim never uses notify except [send_ending, handle]
 
   before = state  // As in `Router.dispatch`.
-  known = router.silence_of(before, @holders)
+  silence = router.silence_of(before, @holders)
   var outcome = Outcome {}
 
   // A holder is removed first, so that it isn't cancelled as well if the handler fails.
   while @holders.pop() is some(visit) {
-    if is_silenced(visit, known) {
+    if silence.covers(visit) {
       _ = send_ending(@cancel_event, visit, edit state, edit router, handle)
     } else {
       response = send_ending(event, visit, edit state, edit router, handle)
