@@ -56,8 +56,13 @@ pub fn HolderSilence.covers<Node, Listener: Copy + Owned>(
 }
 
 // Finds out whether a node is silent. The walk up the tree stops at any node that's known already,
-// so no node's parent is asked for twice, and a circle ends it.
-fn HolderSilence.look_up(edit self, start: Node, muted: Set<Node>, parent_of: fn(Node) -> Node?) {
+// so no node's parent is asked for twice, and a circle ends it. It's `inline` for speed.
+inline fn HolderSilence.look_up(
+  edit self,
+  start: Node,
+  muted: Set<Node>,
+  parent_of: fn(Node) -> Node?,
+) {
   proved require @misses_no_mute(muted, parent_of), @invents_no_mute(muted, parent_of)
   claim @misses_no_mute(muted, parent_of)
   claim @invents_no_mute(muted, parent_of)
