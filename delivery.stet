@@ -1,64 +1,68 @@
-// Calls the handler for an event's visits, and gathers its responses.
+// Plans an event and delivers it. A dispatch and a press both do this.
 
 part of eventtree
 
-// Makes the planned visits, until one stops the event and that node's phase is over. It sets
-// `heard` to how many it made, which a press needs to know even if the last of them fails.
+// Where an event will go and who will hear it, as fixed before anyone does.
+type Plan<Node: Key + Copy + Owned, Listener: Copy + Owned> {
+  route: List<Node>,
+  audible_size: Size,  // How many of those nodes aren't silent.
+  visits: List<Visit<Node, Listener>>,
+}
+
+// It's `inline` for speed, since a dispatch only needs the visits.
+inline fn Router.plan(self, state: State, target: Node) -> Plan<Node, Listener> fails Cycle {
+  spec route = @route(state, target) catch _ { [] }
+  spec audible = @audible(route)
+
+  claim fails == route.is_empty()
+  claim if succeeds {
+    result.route == route
+      and result.audible_size == audible.size
+      and identical(result.visits, down_and_up(@listeners, state, audible, target))
+  }
+
+  nodes = @route(state, target)
+  audible_nodes = @audible(nodes)
+  audible_size = audible_nodes.size
+  visits = plan_visits(@listeners, state, audible_nodes, target)
+  Plan { route: nodes, audible_size, visits }
+}
+
+// Makes these visits, until one stops the event and that node's phase is over, or one fails. Those
+// that weren't made are removed.
 fn deliver<Node: Key + Copy + Owned, Event: Owned, Listener: Copy + Owned, State, E>(
   event: Event,
-  planned: [Visit<Node, Listener>],
-  edit heard: Size,
+  edit visits: List<Visit<Node, Listener>>,
   edit state: State,
   edit router: Router<State, Node, Event, Listener>,
   handle: Handler<State, Node, Event, Listener, E>,
 ) -> Outcome fails E {
+  spec planned = old visits
+
   claim fails == (notify failed _) except [handle]
   claim before notify { notify never failed _ } except [handle]
-
-  // The visits are made in order, and none twice.
-  claim heard == notify.calls.size and heard <= planned.size except [handle]
   claim before notify<Node, Event, Listener>(given, visit, _, _, _) {
-    notify.calls.size < planned.size
-      and identical(visit, planned[notify.calls.size])
-      and identical(given, event)
+    identical(given, event) and is_next_visit(visit, planned)
   } except [handle]
 
-  claim before notify<Node, Event, Listener>(_, next, _, _, _) {
-    every notify<Node, Event, Listener>(_, earlier, _, _, _) returned _ {
-      if has_one_visit_per_listener(planned) { next.id != earlier.id }
-    }
+  claim before notify<Node, Event, Listener>(_, visit, _, _, _) {
+    if has_one_visit_per_listener(planned) { is_first_hearing<Node, Event, Listener>(visit) }
   } except [handle]
 
-  // Each half of the outcome depends only on its own half of the responses.
-  claim if succeeds {
-    result.is_stopped == any notify returned response { response.stops }
+  claim before notify<Node, Event, Listener>(_, visit, _, _, _) {
+    passes_no_stop<Node, Event, Listener>(visit)
   } except [handle]
 
   claim if succeeds {
-    result.is_prevented == any notify returned response { response.prevents }
+    result.sums_up_responses() and has_gone_far_enough(planned, result)
   } except [handle]
 
-  // Only a stop cuts the event short, and then it reaches no other node or phase.
-  claim if succeeds and not result.is_stopped { notify.calls.size == planned.size } except [handle]
-
-  claim before notify<Node, Event, Listener>(_, next, _, _, _) {
-    every notify<Node, Event, Listener>(_, earlier, _, _, _) returned response {
-      if response.stops { next.node == earlier.node and next.phase == earlier.phase }
-    }
-  } except [handle]
-
-  // An event ends early only where the next visit is to another node or phase.
-  claim if succeeds and notify.calls.size < planned.size {
-    made = notify.calls.size
-    made > 0
-      and (planned[made].node, planned[made].phase)
-        != (planned[made - 1].node, planned[made - 1].phase)
-  } except [handle]
+  claim notify.calls.size <= planned.size
+    and identical(visits, planned[..notify.calls.size]) except [handle]
 
   var outcome = Outcome {}
-  heard = 0
-  for at, visit in planned {
-    invariant notify.calls.size == at and heard == at
+  for at in 0..visits.size {
+    invariant notify.calls.size == at and identical(visits, planned)
     invariant every notify<Node, Event, Listener>(_, earlier, _, _, _) returned _ {
       any made in planned[..at] { made.id == earlier.id }
     }
@@ -69,9 +73,16 @@ fn deliver<Node: Key + Copy + Owned, Event: Owned, Listener: Copy + Owned, State
       }
     }
 
-    if outcome.is_stopped and not is_same_place(planned[at - 1], visit) { break }
-    heard = at + 1
-    response = notify(event, visit, edit state, edit router, handle)
+    if outcome.is_stopped and not is_same_place(visits[at - 1], visits[at]) {
+      visits.truncate(at)
+      break
+    }
+
+    response = notify(event, visits[at], edit state, edit router, handle) catch failure {
+      visits.truncate(at + 1)
+      fail failure
+    }
+
     if response.stops { outcome.is_stopped = true }
     if response.prevents { outcome.is_prevented = true }
   }
@@ -95,4 +106,52 @@ fn is_same_place<Node: Key + Copy + Owned, Listener: Copy + Owned>(
   b: Visit<Node, Listener>,
 ) -> Bool {
   a.node == b.node and a.phase == b.phase
+}
+
+// The claims of `deliver` and of `Router.dispatch` share these terms. Each is about the handler's
+// calls so far.
+
+spec fn is_next_visit<Node: Key + Copy + Owned, Listener: Copy + Owned>(
+  visit: Visit<Node, Listener>,
+  planned: [Visit<Node, Listener>],
+) -> Bool {
+  notify.calls.size < planned.size and identical(visit, planned[notify.calls.size])
+}
+
+// Whether this visit's listener has yet to hear the event.
+spec fn is_first_hearing<Node: Key + Copy + Owned, Event: Owned, Listener: Copy + Owned>(
+  visit: Visit<Node, Listener>,
+) -> Bool {
+  every notify<Node, Event, Listener>(_, earlier, _, _, _) returned _ { visit.id != earlier.id }
+}
+
+// Whether any stop so far was at this visit's own node and phase.
+spec fn passes_no_stop<Node: Key + Copy + Owned, Event: Owned, Listener: Copy + Owned>(
+  visit: Visit<Node, Listener>,
+) -> Bool {
+  every notify<Node, Event, Listener>(_, earlier, _, _, _) returned response {
+    if response.stops { visit.node == earlier.node and visit.phase == earlier.phase }
+  }
+}
+
+// Whether each half of the outcome depends only on its own half of the responses.
+spec fn Outcome.sums_up_responses(self) -> Bool {
+  is_stopped = any notify returned response { response is :stop | :stop_and_prevent }
+  is_prevented = any notify returned response { response is :prevent | :stop_and_prevent }
+  @is_stopped == is_stopped and @is_prevented == is_prevented
+}
+
+// Whether every visit was made, or else the event was stopped and the next visit is to another node
+// or phase.
+spec fn has_gone_far_enough<Node: Key + Copy + Owned, Listener: Copy + Owned>(
+  planned: [Visit<Node, Listener>],
+  outcome: Outcome,
+) -> Bool {
+  made = notify.calls.size
+  (outcome.is_stopped or made == planned.size)
+    and if made < planned.size {
+      made > 0
+        and (planned[made].node, planned[made].phase)
+          != (planned[made - 1].node, planned[made - 1].phase)
+    }
 }

@@ -14,12 +14,7 @@ pub fn plan_visits<State, Node: Key + Copy + Owned, Listener: Copy + Owned>(
   audible: [Node],
   target: Node,
 ) -> List<Visit<Node, Listener>> {
-  claim identical(
-    result,
-    way_down(listeners, state, audible, target, audible.size)
-      + way_up(listeners, state, audible, target, 0),
-  )
-
+  claim identical(result, down_and_up(listeners, state, audible, target))
   claim every visit in result { was_asked_for(visit, listeners, state, audible) }
   claim if is_distinct(audible) { has_one_visit_per_listener(result) }
 
@@ -92,8 +87,19 @@ fn find_subject<State, Node: Key + Copy + Owned, Listener: Copy + Owned>(
 
 // The claims above are written in terms of these definitions, which are never compiled.
 
+// All of an event's visits, in order.
+pub spec fn down_and_up<State, Node: Key + Copy + Owned, Listener: Copy + Owned>(
+  listeners: Listeners<State, Node, Listener>,
+  state: State,
+  audible: [Node],
+  target: Node,
+) -> [Visit<Node, Listener>] {
+  way_down(listeners, state, audible, target, audible.size)
+    + way_up(listeners, state, audible, target, 0)
+}
+
 // The capture visits of the outermost `count` nodes, from the root down.
-pub spec fn way_down<State, Node: Key + Copy + Owned, Listener: Copy + Owned>(
+spec fn way_down<State, Node: Key + Copy + Owned, Listener: Copy + Owned>(
   listeners: Listeners<State, Node, Listener>,
   state: State,
   audible: [Node],
@@ -114,7 +120,7 @@ pub spec fn way_down<State, Node: Key + Copy + Owned, Listener: Copy + Owned>(
 }
 
 // The bubble visits from the last audible node up to the node at `depth`.
-pub spec fn way_up<State, Node: Key + Copy + Owned, Listener: Copy + Owned>(
+spec fn way_up<State, Node: Key + Copy + Owned, Listener: Copy + Owned>(
   listeners: Listeners<State, Node, Listener>,
   state: State,
   audible: [Node],
@@ -136,7 +142,7 @@ pub spec fn way_up<State, Node: Key + Copy + Owned, Listener: Copy + Owned>(
 }
 
 // A visit for each of these listeners of `path[0]` that's in the phase and has a subject.
-pub spec fn turns<State, Node: Key + Copy + Owned, Listener: Copy + Owned>(
+spec fn turns<State, Node: Key + Copy + Owned, Listener: Copy + Owned>(
   entries: [Entry<State, Node, Listener>],
   state: State,
   path: [Node],

@@ -7,7 +7,7 @@ pub module
 
 part delivery, muting, pointer, tracker
 
-import ./dispatch_plan { plan_visits, way_down, way_up }
+import ./dispatch_plan { down_and_up, plan_visits }
 import ./enter_plan {
   Arrival, has_one_arrival_per_listener_and_node, is_outermost_first, plan_arrivals, way_in,
 }
@@ -138,55 +138,30 @@ pub fn Router.dispatch<State, Node, Event, Listener, E>(
   // route is empty if the parents form a circle.
   spec route = (old self).route(old state, target) catch _ { [] }
   spec audible = (old self).audible(route)
-  spec visits = way_down(old @listeners, old state, audible, target, audible.size)
-    + way_up(old @listeners, old state, audible, target, 0)
+  spec visits = down_and_up(old @listeners, old state, audible, target)
 
   claim fails == (route.is_empty() or notify failed _) except [handle]
 
   // The handler is given this event for each visit, in order, and for nothing else.
   claim before notify<Node, Event, Listener>(given, visit, _, _, _) {
-    notify.calls.size < visits.size
-      and identical(visit, visits[notify.calls.size])
-      and identical(given, event)
+    identical(given, event) and is_next_visit(visit, visits)
   } except [handle]
 
-  // Nobody hears about a node that they didn't ask about, or hears the event twice.
+  // Nobody hears about a node that they didn't ask about or that's silent, or hears the event
+  // twice.
   claim before notify<Node, Event, Listener>(_, visit, _, _, _) {
     was_asked_for(visit, old @listeners, old state, audible)
+      and (old self).spares_silent_nodes(visit, route)
+      and is_first_hearing<Node, Event, Listener>(visit)
   } except [handle]
 
-  claim before notify<Node, Event, Listener>(_, next, _, _, _) {
-    every notify<Node, Event, Listener>(_, earlier, _, _, _) returned _ { next.id != earlier.id }
-  } except [handle]
-
-  // No silent node hears it, and nobody does on one's behalf.
+  // Only a stop cuts the event short. It then finishes that node's phase, and reaches no other.
   claim before notify<Node, Event, Listener>(_, visit, _, _, _) {
-    (old self).spares_silent_nodes(visit, route)
-  } except [handle]
-
-  // Each half of the outcome depends only on its own half of the responses.
-  claim if succeeds {
-    result.is_stopped == any notify returned response { response is :stop | :stop_and_prevent }
+    passes_no_stop<Node, Event, Listener>(visit)
   } except [handle]
 
   claim if succeeds {
-    result.is_prevented == any notify returned response { response is :prevent | :stop_and_prevent }
-  } except [handle]
-
-  // Only a stop cuts the event short, and then it reaches no other node or phase.
-  claim if succeeds and not result.is_stopped { notify.calls.size == visits.size } except [handle]
-
-  claim before notify<Node, Event, Listener>(_, next, _, _, _) {
-    every notify<Node, Event, Listener>(_, earlier, _, _, _) returned response {
-      if response.stops { next.node == earlier.node and next.phase == earlier.phase }
-    }
-  } except [handle]
-
-  // A stopped event still makes the rest of that node's visits for that phase.
-  claim if succeeds and notify.calls.size < visits.size {
-    made = notify.calls.size
-    made > 0
-      and (visits[made].node, visits[made].phase) != (visits[made - 1].node, visits[made - 1].phase)
+    result.sums_up_responses() and has_gone_far_enough(visits, result)
   } except [handle]
 
   // Nobody hears anything more once the handler has failed.
@@ -205,10 +180,8 @@ pub fn Router.dispatch<State, Node, Event, Listener, E>(
   // This only borrows. If an `edit` state of type () is passed on directly, the prover loses track
   // of its being `old state`, and a user's proof is slow or fails.
   before = state
-  nodes = @route(before, target)
-  planned = plan_visits(@listeners, before, @audible(nodes), target)
-  var heard: Size = 0
-  deliver(event, planned, edit heard, edit state, edit self, handle)
+  var plan = @plan(before, target)
+  deliver(event, edit plan.visits, edit state, edit self, handle)
 }
 
 // The nodes from the root down to the target, by the user's parent function.

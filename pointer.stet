@@ -419,8 +419,7 @@ fn Pointer.send_press<Node, Event, Listener, State, E>(
 ) -> Outcome fails Cycle | E {
   spec route = (old router).route(old state, target) catch _ { [] }
   spec audible = (old router).audible(route)
-  spec visits = way_down(old router.listeners, old state, audible, target, audible.size)
-    + way_up(old router.listeners, old state, audible, target, 0)
+  spec visits = down_and_up(old router.listeners, old state, audible, target)
 
   claim fails == (route.is_empty() or notify failed _) except [handle]
   claim if succeeds {
@@ -433,7 +432,7 @@ fn Pointer.send_press<Node, Event, Listener, State, E>(
   }
 
   // It's delivered as a dispatch would be.
-  claim before deliver<Node, Event, Listener>(given, planned, _, _, _, _) {
+  claim before deliver<Node, Event, Listener>(given, planned, _, _, _) {
     identical(given, event) and identical(planned, visits) and deliver never called
   } except [handle]
 
@@ -446,7 +445,7 @@ fn Pointer.send_press<Node, Event, Listener, State, E>(
 
   // The holders are exactly those who heard it, in the same order.
   claim before notify<Node, Event, Listener>(_, visit, _, _, _) {
-    notify.calls.size < visits.size and identical(visit, visits[notify.calls.size])
+    is_next_visit(visit, visits)
   } except [handle]
 
   claim if route.is_empty() { identical(@holders, old @holders) }
@@ -457,27 +456,27 @@ fn Pointer.send_press<Node, Event, Listener, State, E>(
   }
 
   before = state  // As in `Router.dispatch`.
-  nodes = router.route(before, target)
-  audible_nodes = router.audible(nodes)
-  audible_size = audible_nodes.size
-  var planned = plan_visits(router.listeners, before, audible_nodes, target), heard: Size = 0
-  outcome = deliver(event, planned, edit heard, edit state, edit router, handle) catch failure {
-    @holders = holders_among(planned, heard)
+  var plan = router.plan(before, target)
+  outcome = deliver(event, edit plan.visits, edit state, edit router, handle) catch failure {
+    @holders = as_holders(take plan.visits)
     fail failure
   }
 
-  @holders = holders_among(planned, heard)
-  @held = Press { route: nodes, audible_size, is_prevented: outcome.is_prevented }
+  @holders = as_holders(take plan.visits)
+  @held = Press {
+    route: take plan.route,
+    audible_size: plan.audible_size,
+    is_prevented: outcome.is_prevented,
+  }
+
   outcome
 }
 
-fn holders_among<Node: Key + Copy + Owned, Listener: Copy + Owned>(
-  take planned: List<Visit<Node, Listener>>,
-  heard: Size,
+fn as_holders<Node: Key + Copy + Owned, Listener: Copy + Owned>(
+  take heard: List<Visit<Node, Listener>>,
 ) -> List<Visit<Node, Listener>> {
-  planned.truncate(heard)
-  planned.reverse()
-  planned
+  heard.reverse()
+  heard
 }
 
 // Sends a move to each holder, unless its node or its subject is silent.
