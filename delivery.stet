@@ -101,6 +101,10 @@ fn notify<Node: Key + Copy + Owned, Event: Owned, Listener: Copy + Owned, State,
   handle(edit state, edit router, event, visit)
 }
 
+// Lends the user's state to whatever plans from it. If an `edit` state of type () is passed on
+// directly, the prover loses track of its being `old state`, and a user's proof is slow or fails.
+inline fn read_only<State>(state: State) -> read State { state }
+
 fn is_same_place<Node: Key + Copy + Owned, Listener: Copy + Owned>(
   a: Visit<Node, Listener>,
   b: Visit<Node, Listener>,

@@ -177,10 +177,7 @@ pub fn Router.dispatch<State, Node, Event, Listener, E>(
   claim never uses Router.mute except [handle]
   claim never uses Router.unmute except [handle]
 
-  // This only borrows. If an `edit` state of type () is passed on directly, the prover loses track
-  // of its being `old state`, and a user's proof is slow or fails.
-  before = state
-  var plan = @plan(before, target)
+  var plan = @plan(read_only(state), target)
   deliver(event, edit plan.visits, edit state, edit self, handle)
 }
 

@@ -455,8 +455,7 @@ fn Pointer.send_press<Node, Event, Listener, State, E>(
       and every i in 0..@holders.size { is_next_after(visits[i], @holders, i) }
   }
 
-  before = state  // As in `Router.dispatch`.
-  var plan = router.plan(before, target)
+  var plan = router.plan(read_only(state), target)
   outcome = deliver(event, edit plan.visits, edit state, edit router, handle) catch failure {
     @holders = as_holders(take plan.visits)
     fail failure
@@ -504,8 +503,7 @@ fn Pointer.send_drag<Node, Event, Listener, State, E>(
     result.is_prevented == any notify returned response { response is :prevent | :stop_and_prevent }
   } except [handle]
 
-  before = state  // As in `Router.dispatch`.
-  silence = router.silence_of(before, @holders)
+  silence = router.silence_of(read_only(state), @holders)
   var outcome = Outcome {}
   for visit in reverse @holders {
     if silence.covers(visit) { continue }
@@ -620,8 +618,7 @@ fn Pointer.let_go<Node, Event, Listener, State, E>(
 
   claim never uses notify except [send_ending, handle]
 
-  before = state  // As in `Router.dispatch`.
-  silence = router.silence_of(before, @holders)
+  silence = router.silence_of(read_only(state), @holders)
   var outcome = Outcome {}
 
   // A holder is removed first, so that it isn't cancelled as well if the handler fails.

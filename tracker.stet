@@ -165,11 +165,10 @@ pub fn Tracker.move_to<Node, Event, Listener, State, E>(
   claim never uses Router.mute except [handle]
   claim never uses Router.unmute except [handle]
 
-  before = state  // As in `Router.dispatch`.
-  nodes = router.route(before, target)
+  nodes = router.route(read_only(state), target)
   kept = shared_size(@inside[..@announced], nodes)
   audible_nodes = router.audible(nodes)
-  arrivals = plan_arrivals(router.listeners, before, audible_nodes, kept)
+  arrivals = plan_arrivals(router.listeners, read_only(state), audible_nodes, kept)
   announced = max(kept, audible_nodes.size)
   @leave_below(kept, edit state, edit router, handle)
 
