@@ -154,16 +154,7 @@ pub fn Tracker.move_to<Node, Event, Listener, State, E>(
   } except [handle]
 
   claim never uses notify except [Tracker.send_enter, Tracker.send_leave, handle]
-
-  // Only the handler posts or takes a follow-up, adds or removes a listener, or mutes or unmutes.
-  claim never uses Router.post except [handle]
-  claim never uses Router.next_posted except [handle]
-  claim never uses Listeners.new except [handle]
-  claim never uses Listeners.add except [handle]
-  claim never uses Listeners.remove except [handle]
-  claim never uses Listeners.remove_all except [handle]
-  claim never uses Router.mute except [handle]
-  claim never uses Router.unmute except [handle]
+  claim only_the_handler_edits_the_router() except [handle]
 
   nodes = router.route(read_only(state), target)
   kept = shared_size(@inside[..@announced], nodes)
@@ -213,16 +204,7 @@ pub fn Tracker.clear<Node, Event, Listener, State, E>(
   claim identical(@owed, (old @owed).first_items(@owed.size))
   claim Tracker.send_enter never called except [handle]
   claim never uses notify except [Tracker.send_enter, Tracker.send_leave, handle]
-
-  // Only the handler posts or takes a follow-up, adds or removes a listener, or mutes or unmutes.
-  claim never uses Router.post except [handle]
-  claim never uses Router.next_posted except [handle]
-  claim never uses Listeners.new except [handle]
-  claim never uses Listeners.add except [handle]
-  claim never uses Listeners.remove except [handle]
-  claim never uses Listeners.remove_all except [handle]
-  claim never uses Router.mute except [handle]
-  claim never uses Router.unmute except [handle]
+  claim only_the_handler_edits_the_router() except [handle]
 
   @leave_below(0, edit state, edit router, handle)
 }
