@@ -5,7 +5,7 @@
 
 pub module
 
-part delivery, muting, pointer, tracker
+part click, delivery, holders, hover, muting, pointer, tracker
 
 import ./dispatch_plan { down_and_up, plan_visits }
 import ./enter_plan {
@@ -182,6 +182,20 @@ fn Router.route(self, state: State, target: Node) -> List<Node> fails Cycle {
   }
 
   route_to(target, node => @parent_of(state, node))
+}
+
+// A pointer's call begins with this. The route isn't kept for the steps that follow, since each
+// must see what handlers have changed.
+fn Router.refuse_circle(self, state: State, target: Node) fails Cycle {
+  claim fails == @has_circle(state, target)
+
+  _ = @route(state, target)
+}
+
+spec fn Router.has_circle(self, state: State, target: Node) -> Bool {
+  opaque
+
+  (@route(state, target) catch _ { [] }).is_empty()
 }
 
 // Queues an event for `next_posted`. A handler's follow-up then waits until the current event, and

@@ -1,4 +1,5 @@
-// Turns what a pointer and its button do into presses, drags and clicks.
+// Turns what a pointer and its button do into presses, drags and clicks. These are its calls,
+// and their steps are in hover.stet, holders.stet and click.stet.
 
 part of eventtree
 
@@ -38,9 +39,6 @@ type Press<Node: Key + Copy + Owned> {
   audible_size: Size,  // How many of those nodes weren't silent when it was dispatched.
   is_prevented: Bool,
 } where audible_size <= route.size
-
-// The node that a release clicked, and the outcome of the click's dispatch.
-pub data Click<Node: Key + Copy + Owned> { node: Node, outcome: Outcome }
 
 // `enter`, `leave` and `cancel` are the events that the handler will be given.
 pub fn Pointer.new(
@@ -94,10 +92,10 @@ pub fn Pointer.move_to<Node, Event, Listener, State, E>(
   } except [handle]
 
   // It cancels only the holders of a press that has ended, and does so before it hovers.
-  claim remain_after(@holders, old @holders, send_ending.calls.size) except [handle]
-  claim before send_ending<Node, Event, Listener>(given, visit, _, _, _) {
+  claim remain_after(@holders, old @holders, end_hold.calls.size) except [handle]
+  claim before end_hold<Node, Event, Listener>(given, visit, _, _, _) {
     old @held is none
-      and is_next_after(visit, old @holders, send_ending.calls.size)
+      and is_next_after(visit, old @holders, end_hold.calls.size)
       and identical(given, old @cancel_event)
   } except [handle]
 
@@ -105,7 +103,7 @@ pub fn Pointer.move_to<Node, Event, Listener, State, E>(
     identical(hover, old @hover)
       and node == target
       and Tracker.move_to never called
-      and send_ending.calls.size == (old self).cancels_owed()
+      and end_hold.calls.size == (old self).cancels_owed()
   } except [handle]
 
   // Then the event is sent once, to the holders if a press is held, and to the target if not.
@@ -126,7 +124,7 @@ pub fn Pointer.move_to<Node, Event, Listener, State, E>(
   } except [handle]
 
   claim never uses notify except [
-    send_ending,
+    end_hold,
     Tracker.move_to,
     Pointer.send_drag,
     Router.dispatch,
@@ -134,7 +132,7 @@ pub fn Pointer.move_to<Node, Event, Listener, State, E>(
   ]
 
   router.refuse_circle(state, target)
-  held = @approach(target, edit state, edit router, handle)
+  held = @take_press_and_hover(target, edit state, edit router, handle)
   if held is none { return router.dispatch(edit state, target, event, handle) }
 
   outcome = @send_drag(event, edit state, edit router, handle)
@@ -173,17 +171,16 @@ pub fn Pointer.press<Node, Event, Listener, State, E>(
 
   // Every holder of the last press is cancelled before the hover, and that comes before this press.
   claim Pointer.send_press called
-    or remain_after(@holders, old @holders, send_ending.calls.size) except [handle]
-  claim before send_ending<Node, Event, Listener>(given, visit, _, _, _) {
-    is_next_after(visit, old @holders, send_ending.calls.size)
-      and identical(given, old @cancel_event)
+    or remain_after(@holders, old @holders, end_hold.calls.size) except [handle]
+  claim before end_hold<Node, Event, Listener>(given, visit, _, _, _) {
+    is_next_after(visit, old @holders, end_hold.calls.size) and identical(given, old @cancel_event)
   } except [handle]
 
   claim before Tracker<Node, Event, Listener>.move_to<State>(hover, _, _, node, _) {
     identical(hover, old @hover)
       and node == target
       and Tracker.move_to never called
-      and send_ending.calls.size == old @holders.size
+      and end_hold.calls.size == old @holders.size
   } except [handle]
 
   // As a `proved require` on `send_press`, this would be proved again in each user's release, which
@@ -208,11 +205,11 @@ pub fn Pointer.press<Node, Event, Listener, State, E>(
     identical(then.holders, @holders)
   } except [handle]
 
-  claim never uses notify except [send_ending, Tracker.move_to, Pointer.send_press, handle]
+  claim never uses notify except [end_hold, Tracker.move_to, Pointer.send_press, handle]
 
   router.refuse_circle(state, target)
   @held = none
-  _ = @approach(target, edit state, edit router, handle)
+  _ = @take_press_and_hover(target, edit state, edit router, handle)
   @send_press(target, event, edit state, edit router, handle)
 }
 
@@ -248,9 +245,9 @@ pub fn Pointer.release<Node, Event, Listener, State, E>(
 
   // Each holder gets a cancel before the hover or its turn after it, or else is still owed a
   // cancel.
-  claim remain_after(@holders, old @holders, send_ending.calls.size) except [handle]
-  claim before send_ending<Node, Event, Listener>(given, visit, _, _, _) {
-    is_next_after(visit, old @holders, send_ending.calls.size)
+  claim remain_after(@holders, old @holders, end_hold.calls.size) except [handle]
+  claim before end_hold<Node, Event, Listener>(given, visit, _, _, _) {
+    is_next_after(visit, old @holders, end_hold.calls.size)
       and if old @held is none {
         identical(given, old @cancel_event)
       } else {
@@ -262,16 +259,16 @@ pub fn Pointer.release<Node, Event, Listener, State, E>(
     identical(hover, old @hover)
       and node == target
       and Tracker.move_to never called
-      and send_ending.calls.size == (old self).cancels_owed()
+      and end_hold.calls.size == (old self).cancels_owed()
   } except [handle]
 
   // Then a press that's held is released once, and no other can make a click.
-  claim before Pointer<Node, Event, Listener>.send_release<State>(
+  claim before Pointer<Node, Event, Listener>.release_and_click<State>(
     then, press, node, given, on_click, _, _, _,
   ) {
     identical(old @held, some(press))
       and Tracker.move_to returned _
-      and Pointer.send_release never called
+      and Pointer.release_and_click never called
       and identical(then.holders, old @holders)
       and identical(then.cancel_event, old @cancel_event)
       and node == target
@@ -283,15 +280,20 @@ pub fn Pointer.release<Node, Event, Listener, State, E>(
     if old @held is none {
       result is none
     } else {
-      Pointer<Node, Event, Listener>.send_release<State> returned result
+      Pointer<Node, Event, Listener>.release_and_click<State> returned result
     }
   } except [handle]
 
-  claim never uses notify except [Pointer.cancel, Tracker.move_to, Pointer.send_release, handle]
+  claim never uses notify except [
+    Pointer.cancel,
+    Tracker.move_to,
+    Pointer.release_and_click,
+    handle,
+  ]
 
   router.refuse_circle(state, target)
-  press = try @approach(target, edit state, edit router, handle)
-  @send_release(press, target, event, click, edit state, edit router, handle)
+  press = try @take_press_and_hover(target, edit state, edit router, handle)
+  @release_and_click(press, target, event, click, edit state, edit router, handle)
 }
 
 // Ends any press without a click, and sends its holders the cancel event. It leaves the hover
@@ -308,20 +310,19 @@ pub inline fn Pointer.cancel<Node, Event, Listener, State, E>(
 
   // Each holder is cancelled once, or else is still owed it.
   claim if succeeds { @holders.is_empty() }
-  claim remain_after(@holders, old @holders, send_ending.calls.size) except [handle]
-  claim before send_ending<Node, Event, Listener>(given, visit, _, _, _) {
-    is_next_after(visit, old @holders, send_ending.calls.size)
-      and identical(given, old @cancel_event)
+  claim remain_after(@holders, old @holders, end_hold.calls.size) except [handle]
+  claim before end_hold<Node, Event, Listener>(given, visit, _, _, _) {
+    is_next_after(visit, old @holders, end_hold.calls.size) and identical(given, old @cancel_event)
   } except [handle]
 
-  claim never uses notify except [send_ending, handle]
+  claim never uses notify except [end_hold, handle]
   claim never uses Router.route except [handle]
 
   @held = none
 
   // A holder is removed first, so that it isn't cancelled twice if the handler fails.
   while @holders.pop() is some(visit) {
-    _ = send_ending(@cancel_event, visit, edit state, edit router, handle)
+    _ = end_hold(@cancel_event, visit, edit state, edit router, handle)
   }
 }
 
@@ -342,386 +343,19 @@ pub fn Pointer.clear<Node, Event, Listener, State, E>(
     @holders.is_empty() and @hover.owed.is_empty() and @target() is none
   }
 
-  claim remain_after(@holders, old @holders, send_ending.calls.size) except [handle]
-  claim before send_ending<Node, Event, Listener>(given, visit, _, _, _) {
-    is_next_after(visit, old @holders, send_ending.calls.size)
-      and identical(given, old @cancel_event)
+  claim remain_after(@holders, old @holders, end_hold.calls.size) except [handle]
+  claim before end_hold<Node, Event, Listener>(given, visit, _, _, _) {
+    is_next_after(visit, old @holders, end_hold.calls.size) and identical(given, old @cancel_event)
   } except [handle]
 
   claim before Tracker<Node, Event, Listener>.clear<State>(hover, _, _, _) {
-    identical(hover, old @hover) and send_ending.calls.size == old @holders.size
+    identical(hover, old @hover) and end_hold.calls.size == old @holders.size
   } except [handle]
 
   claim if succeeds { Tracker.clear.calls.size == 1 } except [handle]
-  claim never uses notify except [send_ending, Tracker.clear, handle]
+  claim never uses notify except [end_hold, Tracker.clear, handle]
   claim never uses Router.route except [handle]
 
   @cancel(edit state, edit router, handle)
   @hover.clear(edit state, edit router, handle)
-}
-
-// Sends the cancels that are owed, and then hovers over the target. It removes the press that's
-// held and returns it, so that any failure from here on ends that press.
-//
-// This and `cancel` are `inline` for the sake of a user's release, which otherwise can't prove the
-// hover's claims for some types of state.
-inline fn Pointer.approach<Node, Event, Listener, State, E>(
-  edit self,
-  target: Node,
-  edit state: State,
-  edit router: Router<State, Node, Event, Listener>,
-  handle: Handler<State, Node, Event, Listener, E>,
-) -> Press<Node>? fails Cycle | E {
-  claim @held is none and identical(@cancel_event, old @cancel_event)
-  claim identical(@hover.enter, old @hover.enter) and identical(@hover.leave, old @hover.leave)
-  claim if succeeds { identical(result, old @held) and @target() == target }
-  claim if succeeds { notify never failed _ and Tracker.move_to returned _ } except [handle]
-  claim if fails { notify failed _ or Tracker.move_to failed _ } except [handle]
-  claim before notify { notify never failed _ } except [handle]
-
-  claim remain_after(@holders, old @holders, send_ending.calls.size) except [handle]
-  claim if old @held is not none { identical(@holders, old @holders) }
-  claim if succeeds { send_ending.calls.size == (old self).cancels_owed() } except [handle]
-  claim before send_ending<Node, Event, Listener>(given, visit, _, _, _) {
-    old @held is none
-      and is_next_after(visit, old @holders, send_ending.calls.size)
-      and identical(given, old @cancel_event)
-  } except [handle]
-
-  claim before Tracker<Node, Event, Listener>.move_to<State>(hover, _, _, node, _) {
-    identical(hover, old @hover)
-      and node == target
-      and Tracker.move_to never called
-      and send_ending.calls.size == (old self).cancels_owed()
-  } except [handle]
-
-  held = @held.take()
-  if held is none { @cancel(edit state, edit router, handle) }
-  @hover.move_to(edit state, edit router, target, handle)
-  held
-}
-
-// The route isn't kept for the steps that follow, since each must see what handlers have changed.
-fn Router.refuse_circle(self, state: State, target: Node) fails Cycle {
-  claim fails == @has_circle(state, target)
-
-  _ = @route(state, target)
-}
-
-// Dispatches a press, and makes holders of those who hear it, even if one of them fails.
-fn Pointer.send_press<Node, Event, Listener, State, E>(
-  edit self,
-  target: Node,
-  event: Event,
-  edit state: State,
-  edit router: Router<State, Node, Event, Listener>,
-  handle: Handler<State, Node, Event, Listener, E>,
-) -> Outcome fails Cycle | E {
-  spec route = (old router).route(old state, target) catch _ { [] }
-  spec audible = (old router).audible(route)
-  spec visits = down_and_up(old router.listeners, old state, audible, target)
-
-  claim fails == (route.is_empty() or notify failed _) except [handle]
-  claim if succeeds {
-    @held is some(press)
-      and press.route == route
-      and press.audible_size == audible.size
-      and press.is_prevented == result.is_prevented
-  } else {
-    identical(@held, old @held)
-  }
-
-  // It's delivered as a dispatch would be.
-  claim before deliver<Node, Event, Listener>(given, planned, _, _, _) {
-    identical(given, event) and identical(planned, visits) and deliver never called
-  } except [handle]
-
-  claim if succeeds { deliver returned result } except [handle]
-
-  // No silent node hears it, and nobody does on one's behalf.
-  claim before notify<Node, Event, Listener>(_, visit, _, _, _) {
-    (old router).spares_silent_nodes(visit, route)
-  } except [handle]
-
-  // The holders are exactly those who heard it, in the same order.
-  claim before notify<Node, Event, Listener>(_, visit, _, _, _) {
-    is_next_visit(visit, visits)
-  } except [handle]
-
-  claim if route.is_empty() { identical(@holders, old @holders) }
-  claim route.is_empty() or @holders.size == notify.calls.size except [handle]
-  claim if not route.is_empty() {
-    @holders.size <= visits.size
-      and every i in 0..@holders.size { is_next_after(visits[i], @holders, i) }
-  }
-
-  var plan = router.plan(read_only(state), target)
-  outcome = deliver(event, edit plan.visits, edit state, edit router, handle) catch failure {
-    @holders = as_holders(take plan.visits)
-    fail failure
-  }
-
-  @holders = as_holders(take plan.visits)
-  @held = Press {
-    route: take plan.route,
-    audible_size: plan.audible_size,
-    is_prevented: outcome.is_prevented,
-  }
-
-  outcome
-}
-
-fn as_holders<Node: Key + Copy + Owned, Listener: Copy + Owned>(
-  take heard: List<Visit<Node, Listener>>,
-) -> List<Visit<Node, Listener>> {
-  heard.reverse()
-  heard
-}
-
-// Sends a move to each holder, unless its node or its subject is silent.
-fn Pointer.send_drag<Node, Event, Listener, State, E>(
-  self,
-  event: Event,
-  edit state: State,
-  edit router: Router<State, Node, Event, Listener>,
-  handle: Handler<State, Node, Event, Listener, E>,
-) -> Outcome fails E {
-  spec silence_at_start = (old router).silence_of(old state, @holders)
-  spec hearers = @holders.filter(visit => not silence_at_start.covers(visit))
-
-  claim fails == (notify failed _) except [handle]
-  claim before notify { notify never failed _ } except [handle]
-  claim before notify<Node, Event, Listener>(given, visit, _, _, _) {
-    is_next_after(visit, hearers, notify.calls.size) and identical(given, event)
-  } except [handle]
-
-  // A holder is passed over exactly when there's a muted node on the route to its node or subject.
-  claim (old router).tells_who_is_silent(old state, @holders, silence_at_start)
-
-  claim if succeeds { notify.calls.size == hearers.size and not result.is_stopped } except [handle]
-  claim if succeeds {
-    result.is_prevented == any notify returned response { response is :prevent | :stop_and_prevent }
-  } except [handle]
-
-  silence = router.silence_of(read_only(state), @holders)
-  var outcome = Outcome {}
-  for visit in reverse @holders {
-    if silence.covers(visit) { continue }
-    response = notify(event, visit, edit state, edit router, handle)
-    if response.prevents { outcome.is_prevented = true }
-  }
-
-  outcome
-}
-
-// Lets go of the holders of a press that's no longer held, and then sends any click.
-fn Pointer.send_release<Node, Event, Listener, State, E>(
-  edit self,
-  press: Press<Node>,
-  target: Node,
-  event: Event,
-  click: Event,
-  edit state: State,
-  edit router: Router<State, Node, Event, Listener>,
-  handle: Handler<State, Node, Event, Listener, E>,
-) -> Click<Node>? fails Cycle | E {
-  spec audible = (old router).audible(press.route[..press.audible_size])
-
-  claim identical(self, Pointer { ..old self, holders: @holders })
-  claim if succeeds { notify never failed _ and @holders.is_empty() } except [handle]
-  claim if fails { notify failed _ or Router.send_click failed _ } except [handle]
-  claim before notify { notify never failed _ } except [handle]
-
-  claim remain_after(@holders, old @holders, send_ending.calls.size) except [handle]
-  claim before send_ending<Node, Event, Listener>(_, visit, _, _, _) {
-    is_next_after(visit, old @holders, send_ending.calls.size)
-  } except [handle]
-
-  // The holders are let go once, before anyone can change the tree or what's muted.
-  claim before Pointer<Node, Event, Listener>.let_go<State>(then, given, _, then_router, _) {
-    identical(then, old self)
-      and identical(given, event)
-      and identical(then_router, old router)
-      and notify never called
-      and Pointer.let_go never called
-  } except [handle]
-
-  // A click comes last and once, and only if neither the press nor its release was prevented.
-  claim before Router<State, Node, Event, Listener>.send_click(_, _, pressed, node, given, _) {
-    press.is_click_due()
-      and Pointer.let_go returned _
-      and Router.send_click never called
-      and send_ending.calls.size == old @holders.size
-      and pressed == audible
-      and node == target
-      and identical(given, click)
-  } except [handle]
-
-  claim if succeeds { Pointer.let_go returned _ } except [handle]
-  claim if succeeds {
-    if press.is_click_due() {
-      Router<State, Node, Event, Listener>.send_click returned result
-    } else {
-      result is none
-    }
-  } except [handle]
-
-  // It lands above every node of the press's route that was muted when this step or the press
-  // began.
-  claim if succeeds and result is some(made) {
-    any depth in 0..press.audible_size {
-      press.route[depth] == made.node and not (old router).mutes_any(press.route[..depth + 1])
-    }
-  }
-
-  claim never uses notify except [Pointer.let_go, Router.send_click, handle]
-
-  audible_nodes = router.audible(press.route[..press.audible_size])
-  outcome = @let_go(event, edit state, edit router, handle)
-  if press.is_prevented or outcome.is_prevented { return none }
-  router.send_click(edit state, audible_nodes, target, click, handle)
-}
-
-// Sends each holder the release, or a cancel if its node or its subject is silent.
-fn Pointer.let_go<Node, Event, Listener, State, E>(
-  edit self,
-  event: Event,
-  edit state: State,
-  edit router: Router<State, Node, Event, Listener>,
-  handle: Handler<State, Node, Event, Listener, E>,
-) -> Outcome fails E {
-  spec silence_at_start = (old router).silence_of(old state, old @holders)
-
-  claim identical(self, Pointer { ..old self, holders: @holders })
-  claim fails == (notify failed _) except [handle]
-  claim before notify { notify never failed _ } except [handle]
-  claim if succeeds { @holders.is_empty() }
-  claim remain_after(@holders, old @holders, send_ending.calls.size) except [handle]
-  claim before send_ending<Node, Event, Listener>(given, visit, _, _, _) {
-    is_next_after(visit, old @holders, send_ending.calls.size)
-      and if silence_at_start.covers(visit) {
-        identical(given, old @cancel_event)
-      } else {
-        identical(given, event)
-      }
-  } except [handle]
-
-  claim (old router).tells_who_is_silent(old state, old @holders, silence_at_start)
-
-  // A response to a cancel is ignored.
-  claim if succeeds {
-    result.is_prevented
-      == any send_ending<Node, Event, Listener>(_, visit, _, _, _) returned response {
-        response is :prevent | :stop_and_prevent and not silence_at_start.covers(visit)
-      }
-  } except [handle]
-
-  claim never uses notify except [send_ending, handle]
-
-  silence = router.silence_of(read_only(state), @holders)
-  var outcome = Outcome {}
-
-  // A holder is removed first, so that it isn't cancelled as well if the handler fails.
-  while @holders.pop() is some(visit) {
-    if silence.covers(visit) {
-      _ = send_ending(@cancel_event, visit, edit state, edit router, handle)
-    } else {
-      response = send_ending(event, visit, edit state, edit router, handle)
-      if response.prevents { outcome.is_prevented = true }
-    }
-  }
-
-  outcome
-}
-
-// A claim tells a release or a cancel from the other events by its going through here.
-fn send_ending<Node: Key + Copy + Owned, Event: Owned, Listener: Copy + Owned, State, E>(
-  event: Event,
-  visit: Visit<Node, Listener>,
-  edit state: State,
-  edit router: Router<State, Node, Event, Listener>,
-  handle: Handler<State, Node, Event, Listener, E>,
-) -> Response fails E {
-  claim notify.calls.size == 1 and fails == (notify failed _) except [handle]
-  claim if succeeds { notify returned result } except [handle]
-  claim before notify<Node, Event, Listener>(sent, given, _, _, _) {
-    identical(sent, event) and identical(given, visit)
-  } except [handle]
-
-  notify(event, visit, edit state, edit router, handle)
-}
-
-// Dispatches a click to the last of these nodes of a press's route that's shared with the target's
-// route and isn't silent, if any.
-fn Router.send_click<State, Node, Event, Listener, E>(
-  edit self,
-  edit state: State,
-  pressed: [Node],
-  target: Node,
-  click: Event,
-  handle: Handler<State, Node, Event, Listener, E>,
-) -> Click<Node>? fails Cycle | E {
-  spec route = (old self).route(old state, target) catch _ { [] }
-  spec shared = shared_size((old self).audible(pressed), route)
-
-  claim fails == (route.is_empty() or Router.dispatch failed _) except [handle]
-  claim Router.dispatch.calls.size == min(shared, 1) except [handle]
-  claim before Router<State, Node, Event, Listener>.dispatch(_, _, node, given, _) {
-    shared > 0 and node == route[shared - 1] and identical(given, click)
-  } except [handle]
-
-  claim if succeeds {
-    if result is some(made) {
-      shared > 0
-        and made.node == route[shared - 1]
-        and any Router.dispatch returned outcome { outcome == made.outcome }
-    } else {
-      shared == 0
-    }
-  } except [handle]
-
-  // It never lands on a node that's silent.
-  claim if succeeds and result is some(made) {
-    pressed.has(made.node) and route.has(made.node) and every depth in 0..route.size {
-      if route[depth] == made.node { not (old self).mutes_any(route[..depth + 1]) }
-    }
-  }
-
-  claim never uses notify except [Router.dispatch, handle]
-
-  node = try pressed[..shared_size(@audible(pressed), @route(state, target))].last()
-  Click { node, outcome: @dispatch(edit state, node, click, handle) }
-}
-
-spec fn Router.has_circle(self, state: State, target: Node) -> Bool {
-  opaque
-
-  (@route(state, target) catch _ { [] }).is_empty()
-}
-
-// Whether `rest` is what's left of these holders, once `sent` of them have had their turns.
-spec fn remain_after<Node: Key + Copy + Owned, Listener: Copy + Owned>(
-  rest: [Visit<Node, Listener>],
-  holders: [Visit<Node, Listener>],
-  sent: Int,
-) -> Bool {
-  0 <= sent <= holders.size and identical(rest, holders[..holders.size - sent])
-}
-
-// Whether it's this visit's turn, once `sent` of these holders have had theirs.
-spec fn is_next_after<Node: Key + Copy + Owned, Listener: Copy + Owned>(
-  visit: Visit<Node, Listener>,
-  holders: [Visit<Node, Listener>],
-  sent: Int,
-) -> Bool {
-  0 <= sent < holders.size and identical(visit, holders[holders.size - 1 - sent])
-}
-
-spec fn Pointer.cancels_owed(self) -> Int {
-  if @held is none { @holders.size } else { 0 }
-}
-
-// Whether neither this press nor any release that has been sent was prevented.
-spec fn Press.is_click_due(self) -> Bool {
-  not @is_prevented and every Pointer.let_go returned outcome { not outcome.is_prevented }
 }
