@@ -23,9 +23,9 @@ fn Pointer.release_and_click<Node, Event, Listener, State, E>(
   claim if fails { notify failed _ or Router.send_click failed _ } except [handle]
   claim before notify { notify never failed _ } except [handle]
 
-  claim remain_after(@holders, old @holders, end_hold.calls.size) except [handle]
+  claim @keeps_unended_holds_of(old self) except [handle]
   claim before end_hold<Node, Event, Listener>(_, visit, _, _, _) {
-    is_next_after(visit, old @holders, end_hold.calls.size)
+    (old self).is_next_to_end(visit)
   } except [handle]
 
   // The holders are released once, before anyone can change the tree or what's muted.

@@ -5,7 +5,7 @@
 
 pub module
 
-part click, delivery, holders, hover, muting, pointer, tracker
+part click, delivery, holders, hover, muting, pointer, pointer_terms, tracker
 
 import ./dispatch_plan { down_and_up, plan_visits }
 import ./enter_plan {

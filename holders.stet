@@ -122,9 +122,9 @@ fn Pointer.release_holders<Node, Event, Listener, State, E>(
   claim fails == (notify failed _) except [handle]
   claim before notify { notify never failed _ } except [handle]
   claim if succeeds { @holders.is_empty() }
-  claim remain_after(@holders, old @holders, end_hold.calls.size) except [handle]
+  claim @keeps_unended_holds_of(old self) except [handle]
   claim before end_hold<Node, Event, Listener>(given, visit, _, _, _) {
-    is_next_after(visit, old @holders, end_hold.calls.size)
+    (old self).is_next_to_end(visit)
       and if silence_at_start.covers(visit) {
         identical(given, old @cancel_event)
       } else {
@@ -176,15 +176,6 @@ fn end_hold<Node: Key + Copy + Owned, Event: Owned, Listener: Copy + Owned, Stat
   } except [handle]
 
   notify(event, visit, edit state, edit router, handle)
-}
-
-// Whether `rest` is what's left of these holders, once `sent` of them have had their turns.
-spec fn remain_after<Node: Key + Copy + Owned, Listener: Copy + Owned>(
-  rest: [Visit<Node, Listener>],
-  holders: [Visit<Node, Listener>],
-  sent: Int,
-) -> Bool {
-  0 <= sent <= holders.size and identical(rest, holders[..holders.size - sent])
 }
 
 // Whether it's this visit's turn, once `sent` of these holders have had theirs.

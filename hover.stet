@@ -21,28 +21,19 @@ inline fn Pointer.take_press_and_hover<Node, Event, Listener, State, E>(
   claim if fails { notify failed _ or Tracker.move_to failed _ } except [handle]
   claim before notify { notify never failed _ } except [handle]
 
-  claim remain_after(@holders, old @holders, end_hold.calls.size) except [handle]
+  claim @keeps_unended_holds_of(old self) except [handle]
   claim if old @held is not none { identical(@holders, old @holders) }
   claim if succeeds { end_hold.calls.size == (old self).cancels_owed() } except [handle]
   claim before end_hold<Node, Event, Listener>(given, visit, _, _, _) {
-    old @held is none
-      and is_next_after(visit, old @holders, end_hold.calls.size)
-      and identical(given, old @cancel_event)
+    old @held is none and (old self).is_next_cancel(given, visit)
   } except [handle]
 
   claim before Tracker<Node, Event, Listener>.move_to<State>(hover, _, _, node, _) {
-    identical(hover, old @hover)
-      and node == target
-      and Tracker.move_to never called
-      and end_hold.calls.size == (old self).cancels_owed()
+    node == target and (old self).may_hover(hover, cancels: (old self).cancels_owed())
   } except [handle]
 
   held = @held.take()
   if held is none { @cancel(edit state, edit router, handle) }
   @hover.move_to(edit state, edit router, target, handle)
   held
-}
-
-spec fn Pointer.cancels_owed(self) -> Int {
-  if @held is none { @holders.size } else { 0 }
 }

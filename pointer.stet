@@ -78,9 +78,7 @@ pub fn Pointer.move_to<Node, Event, Listener, State, E>(
 ) -> Outcome fails Cycle | E {
   spec is_refused = (old router).has_circle(old state, target)
 
-  claim if is_refused { fails and identical(self, old self) and notify never called } except [
-    handle,
-  ]
+  claim if is_refused { fails and @has_done_nothing_since(old self) } except [handle]
   claim if succeeds { notify never failed _ } except [handle]
   claim before notify { notify never failed _ } except [handle]
   claim if succeeds { @target() == target and identical(@held, old @held) }
@@ -92,18 +90,13 @@ pub fn Pointer.move_to<Node, Event, Listener, State, E>(
   } except [handle]
 
   // It cancels only the holders of a press that has ended, and does so before it hovers.
-  claim remain_after(@holders, old @holders, end_hold.calls.size) except [handle]
+  claim @keeps_unended_holds_of(old self) except [handle]
   claim before end_hold<Node, Event, Listener>(given, visit, _, _, _) {
-    old @held is none
-      and is_next_after(visit, old @holders, end_hold.calls.size)
-      and identical(given, old @cancel_event)
+    old @held is none and (old self).is_next_cancel(given, visit)
   } except [handle]
 
   claim before Tracker<Node, Event, Listener>.move_to<State>(hover, _, _, node, _) {
-    identical(hover, old @hover)
-      and node == target
-      and Tracker.move_to never called
-      and end_hold.calls.size == (old self).cancels_owed()
+    node == target and (old self).may_hover(hover, cancels: (old self).cancels_owed())
   } except [handle]
 
   // Then the event is sent once, to the holders if a press is held, and to the target if not.
@@ -152,9 +145,7 @@ pub fn Pointer.press<Node, Event, Listener, State, E>(
 ) -> Outcome fails Cycle | E {
   spec is_refused = (old router).has_circle(old state, target)
 
-  claim if is_refused { fails and identical(self, old self) and notify never called } except [
-    handle,
-  ]
+  claim if is_refused { fails and @has_done_nothing_since(old self) } except [handle]
   claim if succeeds { notify never failed _ } except [handle]
   claim before notify { notify never failed _ } except [handle]
   claim if succeeds { @target() == target and @pressed() == target }
@@ -170,17 +161,13 @@ pub fn Pointer.press<Node, Event, Listener, State, E>(
   } except [handle]
 
   // Every holder of the last press is cancelled before the hover, and that comes before this press.
-  claim Pointer.send_press called
-    or remain_after(@holders, old @holders, end_hold.calls.size) except [handle]
+  claim Pointer.send_press called or @keeps_unended_holds_of(old self) except [handle]
   claim before end_hold<Node, Event, Listener>(given, visit, _, _, _) {
-    is_next_after(visit, old @holders, end_hold.calls.size) and identical(given, old @cancel_event)
+    (old self).is_next_cancel(given, visit)
   } except [handle]
 
   claim before Tracker<Node, Event, Listener>.move_to<State>(hover, _, _, node, _) {
-    identical(hover, old @hover)
-      and node == target
-      and Tracker.move_to never called
-      and end_hold.calls.size == old @holders.size
+    node == target and (old self).may_hover(hover, cancels: old @holders.size)
   } except [handle]
 
   // As a `proved require` on `send_press`, this would be proved again in each user's release, which
@@ -230,9 +217,7 @@ pub fn Pointer.release<Node, Event, Listener, State, E>(
 ) -> Click<Node>? fails Cycle | E {
   spec is_refused = (old router).has_circle(old state, target)
 
-  claim if is_refused { fails and identical(self, old self) and notify never called } except [
-    handle,
-  ]
+  claim if is_refused { fails and @has_done_nothing_since(old self) } except [handle]
   claim if succeeds { notify never failed _ } except [handle]
   claim before notify { notify never failed _ } except [handle]
   claim if succeeds { @target() == target and @holders.is_empty() }
@@ -245,9 +230,9 @@ pub fn Pointer.release<Node, Event, Listener, State, E>(
 
   // Each holder gets a cancel before the hover or its turn after it, or else is still owed a
   // cancel.
-  claim remain_after(@holders, old @holders, end_hold.calls.size) except [handle]
+  claim @keeps_unended_holds_of(old self) except [handle]
   claim before end_hold<Node, Event, Listener>(given, visit, _, _, _) {
-    is_next_after(visit, old @holders, end_hold.calls.size)
+    (old self).is_next_to_end(visit)
       and if old @held is none {
         identical(given, old @cancel_event)
       } else {
@@ -256,10 +241,7 @@ pub fn Pointer.release<Node, Event, Listener, State, E>(
   } except [handle]
 
   claim before Tracker<Node, Event, Listener>.move_to<State>(hover, _, _, node, _) {
-    identical(hover, old @hover)
-      and node == target
-      and Tracker.move_to never called
-      and end_hold.calls.size == (old self).cancels_owed()
+    node == target and (old self).may_hover(hover, cancels: (old self).cancels_owed())
   } except [handle]
 
   // Then a press that's held is released once, and no other can make a click.
@@ -310,9 +292,9 @@ pub inline fn Pointer.cancel<Node, Event, Listener, State, E>(
 
   // Each holder is cancelled once, or else is still owed it.
   claim if succeeds { @holders.is_empty() }
-  claim remain_after(@holders, old @holders, end_hold.calls.size) except [handle]
+  claim @keeps_unended_holds_of(old self) except [handle]
   claim before end_hold<Node, Event, Listener>(given, visit, _, _, _) {
-    is_next_after(visit, old @holders, end_hold.calls.size) and identical(given, old @cancel_event)
+    (old self).is_next_cancel(given, visit)
   } except [handle]
 
   claim never uses notify except [end_hold, handle]
@@ -343,9 +325,9 @@ pub fn Pointer.clear<Node, Event, Listener, State, E>(
     @holders.is_empty() and @hover.owed.is_empty() and @target() is none
   }
 
-  claim remain_after(@holders, old @holders, end_hold.calls.size) except [handle]
+  claim @keeps_unended_holds_of(old self) except [handle]
   claim before end_hold<Node, Event, Listener>(given, visit, _, _, _) {
-    is_next_after(visit, old @holders, end_hold.calls.size) and identical(given, old @cancel_event)
+    (old self).is_next_cancel(given, visit)
   } except [handle]
 
   claim before Tracker<Node, Event, Listener>.clear<State>(hover, _, _, _) {
