@@ -21,6 +21,15 @@ inline fn Router.plan(self, state: State, target: Node) -> Plan<Node, Listener> 
       and identical(result.visits, down_and_up(@listeners, state, audible, target))
   }
 
+  claim if succeeds { has_one_visit_per_listener(result.visits) }
+  claim if succeeds {
+    every visit in result.visits { was_asked_for(visit, @listeners, state, audible) }
+  }
+
+  claim if succeeds {
+    every visit in result.visits { @spares_silent_nodes(visit, route) }
+  }
+
   nodes = @route(state, target)
   audible_nodes = @audible(nodes)
   audible_size = audible_nodes.size
