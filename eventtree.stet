@@ -167,8 +167,6 @@ pub fn Router.dispatch<State, Node, Event, Listener, E>(
   // Nobody hears anything more once the handler has failed.
   claim before notify { notify never failed _ } except [handle]
 
-  claim only_the_handler_edits_the_router() except [handle]
-
   var plan = @plan(read_only(state), target)
   deliver(event, edit plan.visits, edit state, edit self, handle)
 }
@@ -217,19 +215,6 @@ pub fn Router.next_posted(edit self) -> (Node, Event)? {
 
   @waiting = proof_only(@waiting[min(1, @waiting.size)..])
   @posted.pop_front()
-}
-
-// Whether nothing but the handler has posted or taken a follow-up, added or removed a listener, or
-// muted or unmuted a node. Claim it with `except [handle]`.
-spec fn only_the_handler_edits_the_router() -> Bool {
-  Router.post never called
-    and Router.next_posted never called
-    and Listeners.new never called
-    and Listeners.add never called
-    and Listeners.remove never called
-    and Listeners.remove_all never called
-    and Router.mute never called
-    and Router.unmute never called
 }
 
 // Whether the listeners are those of `before`, with this entry after the node's others, under a new

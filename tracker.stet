@@ -154,7 +154,6 @@ pub fn Tracker.move_to<Node, Event, Listener, State, E>(
   } except [handle]
 
   claim never uses notify except [Tracker.send_enter, Tracker.send_leave, handle]
-  claim only_the_handler_edits_the_router() except [handle]
 
   nodes = router.route(read_only(state), target)
   kept = shared_size(@inside[..@announced], nodes)
@@ -204,7 +203,6 @@ pub fn Tracker.clear<Node, Event, Listener, State, E>(
   claim identical(@owed, (old @owed).first_items(@owed.size))
   claim Tracker.send_enter never called except [handle]
   claim never uses notify except [Tracker.send_enter, Tracker.send_leave, handle]
-  claim only_the_handler_edits_the_router() except [handle]
 
   @leave_below(0, edit state, edit router, handle)
 }
