@@ -2,11 +2,12 @@
 
 part of eventtree
 
-// Where an event will go and who will hear it, as fixed before anyone does.
+// Where an event will go and who will hear it, as fixed before anyone does, and how far it has got.
 type Plan<Node: Key + Copy + Owned, Listener: Copy + Owned> {
   route: List<Node>,
   audible_size: Size,  // How many of those nodes aren't silent.
   visits: List<Visit<Node, Listener>>,
+  made: Size = 0,  // How many of those have been made, counting one that failed.
 }
 
 // It's `inline` for speed, since a dispatch only needs the visits.
@@ -37,16 +38,17 @@ inline fn Router.plan(self, state: State, target: Node) -> Plan<Node, Listener> 
   Plan { route: nodes, audible_size, visits }
 }
 
-// Makes these visits, until one stops the event and that node's phase is over, or one fails. Those
-// that weren't made are removed.
+// Makes the planned visits, until one stops the event and that node's phase is over, or one fails.
+// It counts them, since if it removed the rest instead, some users' releases couldn't prove that a
+// pointer's holders are distinct.
 fn deliver<Node: Key + Copy + Owned, Event: Owned, Listener: Copy + Owned, State, E>(
   event: Event,
-  edit visits: List<Visit<Node, Listener>>,
+  edit plan: Plan<Node, Listener>,
   edit state: State,
   edit router: Router<State, Node, Event, Listener>,
   handle: Handler<State, Node, Event, Listener, E>,
 ) -> Outcome fails E {
-  spec planned = old visits
+  spec planned = old plan.visits
 
   claim fails == (notify failed _) except [handle]
   claim before notify { notify never failed _ } except [handle]
@@ -66,12 +68,13 @@ fn deliver<Node: Key + Copy + Owned, Event: Owned, Listener: Copy + Owned, State
     result.sums_up_responses() and has_gone_far_enough(planned, result)
   } except [handle]
 
-  claim notify.calls.size <= planned.size
-    and identical(visits, planned[..notify.calls.size]) except [handle]
+  claim plan.made == notify.calls.size and plan.made <= planned.size except [handle]
+  claim identical(plan, Plan { ..old plan, made: plan.made })
 
   var outcome = Outcome {}
-  for at in 0..visits.size {
-    invariant notify.calls.size == at and identical(visits, planned)
+  plan.made = 0
+  for at, visit in plan.visits {
+    invariant notify.calls.size == at and plan.made == at
     invariant every notify<Node, Event, Listener>(_, earlier, _, _, _) returned _ {
       any made in planned[..at] { made.id == earlier.id }
     }
@@ -82,16 +85,9 @@ fn deliver<Node: Key + Copy + Owned, Event: Owned, Listener: Copy + Owned, State
       }
     }
 
-    if outcome.is_stopped and not is_same_place(visits[at - 1], visits[at]) {
-      visits.truncate(at)
-      break
-    }
-
-    response = notify(event, visits[at], edit state, edit router, handle) catch failure {
-      visits.truncate(at + 1)
-      fail failure
-    }
-
+    if outcome.is_stopped and not is_same_place(plan.visits[at - 1], visit) { break }
+    plan.made = at + 1
+    response = notify(event, visit, edit state, edit router, handle)
     if response.stops { outcome.is_stopped = true }
     if response.prevents { outcome.is_prevented = true }
   }

@@ -168,7 +168,7 @@ pub fn Router.dispatch<State, Node, Event, Listener, E>(
   claim before notify { notify never failed _ } except [handle]
 
   var plan = @plan(read_only(state), target)
-  deliver(event, edit plan.visits, edit state, edit self, handle)
+  deliver(event, edit plan, edit state, edit self, handle)
 }
 
 // The nodes from the root down to the target, by the user's parent function.

@@ -27,7 +27,7 @@ fn Pointer.send_press<Node, Event, Listener, State, E>(
 
   // It's delivered as a dispatch would be.
   claim before deliver<Node, Event, Listener>(given, planned, _, _, _) {
-    identical(given, event) and identical(planned, visits) and deliver never called
+    identical(given, event) and identical(planned.visits, visits) and deliver never called
   } except [handle]
 
   claim if succeeds { deliver returned result } except [handle]
@@ -50,12 +50,12 @@ fn Pointer.send_press<Node, Event, Listener, State, E>(
   }
 
   var plan = router.plan(read_only(state), target)
-  outcome = deliver(event, edit plan.visits, edit state, edit router, handle) catch failure {
-    @holders = as_holders(take plan.visits)
+  outcome = deliver(event, edit plan, edit state, edit router, handle) catch failure {
+    @holders = holders_among(take plan.visits, plan.made)
     fail failure
   }
 
-  @holders = as_holders(take plan.visits)
+  @holders = holders_among(take plan.visits, plan.made)
   @held = Press {
     route: take plan.route,
     audible_size: plan.audible_size,
@@ -65,11 +65,13 @@ fn Pointer.send_press<Node, Event, Listener, State, E>(
   outcome
 }
 
-fn as_holders<Node: Key + Copy + Owned, Listener: Copy + Owned>(
-  take heard: List<Visit<Node, Listener>>,
+fn holders_among<Node: Key + Copy + Owned, Listener: Copy + Owned>(
+  take planned: List<Visit<Node, Listener>>,
+  heard: Size,
 ) -> List<Visit<Node, Listener>> {
-  heard.reverse()
-  heard
+  planned.truncate(heard)
+  planned.reverse()
+  planned
 }
 
 // Sends a move to each holder, unless its node or its subject is silent.

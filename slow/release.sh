@@ -1,6 +1,7 @@
 #!/bin/sh
 # Releases programs from fresh projects that have added the package, and runs them. A release proves
-# the package's claims again with the program's own types, so one that builds may still not ship.
+# some of the package's claims again with the program's own types, so one that builds may still not
+# ship.
 # Run this from the package's folder. It takes a few minutes.
 set -eu
 package=$(pwd)
@@ -62,3 +63,31 @@ echo "$drag" | program Tip 'Tip { text: row_tip }' visit.listener.text | release
 echo "$drag" | program 'fn(Int) -> Text' row_tip visit.listener | release bare "$@"
 
 sed 's|^import eventtree|import local/eventtree|' test/user_types.stet | release kinds
+
+# A claim of the user's own makes the release read the pointer's code, and prove its type's claims.
+release claim press <<'END'
+import local/eventtree { Pointer, Response, Router, Visit }
+
+data Cell { row: Int, column: Int }
+type Events = Router<Int, Cell, (), ()>
+
+fn parent_of(_state: Int, _node: Cell) -> Cell? { none }
+
+fn handle(edit _state: Int, edit _router: Events, _event: (), _visit: Visit<Cell, ()>) -> Response {
+  :proceed
+}
+
+fn grab(edit mouse: Pointer<Cell, (), ()>, edit state: Int, edit router: Events, cell: Cell) {
+  claim if succeeds { mouse.target() == cell and mouse.pressed() == cell }
+
+  _ = mouse.press(edit state, edit router, cell, (), handle)
+}
+
+fn main() {
+  var state = 0, router = Events.new(parent_of), mouse = Pointer<Cell, (), ()>.new((), (), ())
+  cell = Cell { row: 1, column: 2 }
+  router.listen(cell, ())
+  grab(edit mouse, edit state, edit router, cell)
+  if mouse.pressed() == cell { Console.print("press") }
+}
+END
