@@ -23,9 +23,10 @@
     none of its listeners, and nobody on its behalf, but they all keep their order and their ids.
 
 ## Other rules
-- A node's delegated and plain listeners take their turns together, in the order they were added.
 - A delegated listener's test is never put to its own node, or to a silent one.
 - Adding the same listener twice makes two listeners.
+- `unlisten` says whether the listener was there. Another router's id may remove an unrelated one.
+- A router can be copied, and the copy has its own listeners, mutes and follow-ups.
 - An event for a node with no parent, such as one removed since it was posted, visits only that node.
 - `forget` leaves alone the node's descendants, its posted events and the leaves that it's owed.
 - A handler may dispatch at once in place of posting. That event has its own route and outcome.
@@ -34,13 +35,21 @@
   phase. Leaves go in the opposite order.
 - A tracker sees changes to the tree only at its next move. A node whose ancestors have changed is
   then left and entered again. One that stays on the route isn't, even if a test's answer has changed.
+- A tracker or a pointer that's moved elsewhere takes along what it owes. Several can share a router,
+  and each has its own enters and its own press.
 - A handler's call that fails counts as delivered. After a failed move, the tracker is at the last
   node that both routes share, and its next move or clear first sends the leaves owed below that.
   A node whose late enters that move was to send doesn't count as shared. After a failed clear it
   has no target, but still owes the leaves that it didn't send.
 - Of a pointer's steps, only the hover, a dispatch and a click refuse a circle. So one that a
   handler makes doesn't fail a move or a release to the holders, or a click that was prevented. It
-  does fail a click for which muting has left no node.
-- A holder whose parents have come to form a circle is silent if they lead to a muted node.
+  fails any other click, even one for which muting has left no node, and ends the press.
 - If a pointer's clear fails on a cancel, it has sent no leave, and the pointer is where it was.
 - A response to a cancel is ignored.
+- Any node can be muted, and one unmute undoes any number of mutes. A tracker still goes inside a
+  silent node, and a pointer still presses it.
+- A node that's left before its late enters hears neither those nor a leave. One that has had its
+  enters gets no more for being muted and unmuted.
+- A pointer's call walks the target's route once to refuse a circle, and again for each step that
+  needs the tree. While anything is muted, a drag's move or a release also asks once for each parent
+  above its holders, wherever they are now. A cancel, a clear and a mute don't look at the tree.

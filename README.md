@@ -1,9 +1,19 @@
 # eventtree
-A Stet package that routes events down and back up any tree, with delegation, stoppable propagation, preventable defaults, and enters and leaves that stay balanced when handlers remove nodes. A pointer adds presses, drags and clicks, and any node can be muted.
+This Stet package sends events through a tree, from the root down to one node and back up. A terminal interface could route its clicks with it, and a strategy game could let fleets intercept orders to their ships, as demo/main.stet does. It also follows a hover or a focus, turns a button's presses into drags and clicks, and can grey out part of the tree.
 
-The tree stays in your own state. You bring node ids, an event type and a function that finds a parent. Listeners are plain values, and the handler that you pass to each call says what they do.
+The tree stays in your own state. You give a *router* a function that finds a node's parent, and then add *listeners* to nodes. A listener is a plain value of your own type. Each time that one hears an event, the router calls your *handler*, which is a function that does what the listener stands for.
 
-Add it with `stet add PATH_TO_THIS_FOLDER local/eventtree`, and then:
+## Try it
+Run these commands in this package's folder. They make a fresh project in a temporary folder, and add the package to it.
+
+```sh
+package=$PWD
+cd "$(mktemp -d)"
+stet new . tool empty
+stet add "$package" local/eventtree
+```
+
+Replace src/main.stet with this program. It hovers over a row's label and clicks it, and the list deletes that row.
 
 ```stet
 import local/eventtree { Response, Router, Tracker, Visit }
@@ -23,6 +33,7 @@ fn handle(edit screen: Screen, edit router: Events, event: Event, visit: Visit<T
     (:delete_row, :click) => {
       screen.parents.swap_remove(visit.subject)
       router.forget(visit.subject)
+      Console.print("deleted {visit.subject}")
       return :prevent
     }
     else => {}
@@ -38,46 +49,58 @@ fn main() {
   router.delegate("list", is_row, :delete_row)
 
   var hover = Tracker<Text, Event, Listener>.new(:enter, :leave)
-  hover.move_to(edit screen, edit router, "label", handle)  // over row 1
+  hover.move_to(edit screen, edit router, "label", handle)
 
   outcome = router.dispatch(edit screen, "label", :click, handle)
   if not outcome.is_prevented { Console.print("the click's default goes here") }
 
-  hover.clear(edit screen, edit router, handle)  // off row 1, although it's gone
+  hover.clear(edit screen, edit router, handle)
 }
 ```
 
-demo/main.stet is a longer program, in which fleets intercept orders to their ships.
+Then run it:
 
-## Calls
+```sh
+stet run
+```
+
+The row hears that the hover has left it, although it's gone by then:
+
+```text
+over row 1
+deleted row 1
+off row 1
+```
+
+## Sending events
+`router.dispatch` sends an event to a node, which is called its *target*. The event's *route* is the chain of nodes from the root down to the target. It reaches the route's *capture* listeners on the way down, and its *bubble* listeners on the way back up. Those are its two *phases*. Within a phase, a node's listeners hear it in the order that they were added.
+
+A *delegated* listener listens on behalf of those descendants of its node that pass your test. It hears an event once, and its *subject* is the passing node of the route that's nearest to the target. A plain listener's subject is its own node. The handler gets the listener, its node, the subject and the target in a *visit*.
+
 | Call | What it does |
 |-|-|
-| `Router.new(parent_of)` | Makes a router. `parent_of` is a named function of your state and a node. |
-| `listen(node, listener, phase)` | Adds a listener for the way up (`:bubble`, the default) or down (`:capture`), and returns its id. |
-| `delegate(node, test, listener, phase)` | The same, on behalf of descendants that pass `test`. It hears an event once, and `visit.subject` is the passing node that's nearest to the target. |
-| `unlisten(id)`, `forget(node)` | Removes one listener, or all of a node's. Forget each node that you remove for good, which also unmutes it. |
-| `mute(node)`, `unmute(node)`, `is_muted(node)` | Mute a node, unmute it, and say whether that node itself is muted. See "Muting" below. |
-| `dispatch(edit state, target, event, handle)` | Routes an event, and returns whether it `is_stopped` and whether it `is_prevented`. |
-| `post(target, event)`, `next_posted()` | Queues a follow-up event, and takes the oldest one. |
-| `Tracker.new(enter, leave)` | Makes a tracker for one hover or focus, which sends these two events of yours. |
-| `move_to(edit state, edit router, target, handle)` | Sends leaves from the inside out, and then enters from the outside in. |
-| `clear(edit state, edit router, handle)` | Sends every leave that's still owed. |
-| `target()`, `is_inside(node)` | Say where a tracker or a pointer is. |
-| `Pointer.new(enter, leave, cancel)` | Makes a pointer with one button. Its calls are under "Presses, drags and clicks" below. |
+| `Router.new(parent_of)` | Makes a router. `parent_of` is a named function, which should return none for a root or a removed node. |
+| `listen(node, listener, phase)` | Adds a listener for `:bubble`, which is the default, or `:capture`, and returns its id. |
+| `delegate(node, test, listener, phase)` | Adds a delegated listener in the same way. |
+| `unlisten(id)` | Removes one listener. |
+| `forget(node)` | Removes all of a node's listeners. Call it for each node that you remove for good. |
+| `dispatch(edit state, target, event, handle)` | Sends an event, and returns its *outcome*, which has `is_stopped` and `is_prevented`. |
+| `post(target, event)` | Queues a follow-up event. |
+| `next_posted()` | Takes the oldest follow-up, for you to dispatch. |
 
-- **A handler** edits your state in place, and returns only `:proceed`, `:stop`, `:prevent` or `:stop_and_prevent`. After a stop, that node's other listeners for the same phase still hear the event. A handler may use ports, and if it fails, the call passes its failure on, and its edits stay.
-- **A listener's id** is good only for the router that gave it out. `unlisten` doesn't check, so another router's id may remove an unrelated listener.
-- **Changes affect only later events.** The route, its listeners, the results of their tests and which nodes are silent are fixed when a dispatch or a move begins.
-- **Follow-ups** wait until you take them, so an event's default runs before them. Loop with `while router.next_posted() is some((target, event)) { … }`, as the demo does.
-- **Enters and leaves** go to a node's own listeners, and to delegated ones above it whose test it passes. They don't bubble, and can't be stopped. A leave goes to exactly the listeners that heard the enter, even if they or the node have been removed, or the node has fallen silent.
-- **A tracker can't be copied,** and nor can a value that holds one, so a program that tries is refused when it's built. You can keep one in a record or a list, and hand it on with the leaves that it owes. A router can be copied.
-- **A tracker that's dropped or overwritten sends no leaves,** so clear it first. A fresh one that you swap into its place is a second tracker, which owes its own leaves. If a handler moves that one, and you then store the first over it, those leaves are lost.
-- **Keep a tracker beside your state, not in it,** since a move needs both at once. To move it from a click's handler, make that handler a closure that calls `focus.move_to`, as tests/tracker.tests does. To move it from its own enter or leave, see "Passing the focus on" below.
-- **A circle of parents** fails with `Cycle`, before any handler is called, however long it is.
-- **Cost.** A dispatch or a move looks only at the route's nodes and their listeners, and tests each delegated listener at most once for each node below it. A route of a million nodes with a plain listener on each takes under a second, but a delegated listener on each costs the square of the depth. Adding or removing a listener stays quick on a node that has a million. A visit owns its listener's value, which is copied for each event that it hears, so wrap a large one in `Frozen`. Tests, events and your state aren't copied.
+The handler returns `:proceed`, `:stop`, `:prevent` or `:stop_and_prevent`. A stop ends the event once that node has finished its phase. Preventing tells you to skip the event's *default*, which is whatever you'd otherwise do after it. Neither implies the other.
+
+Who will hear an event is fixed when it begins, so a handler's changes to the tree or the listeners affect only later events. If a handler fails, the call fails at once, and the handler's changes stay. If the target's parents form a circle, the call is refused with `Cycle`, and changes nothing.
+
+## Following a hover or a focus
+A *tracker* is inside one target and all of that node's ancestors. `Tracker.new(enter, leave)` takes the two events that it will send, and `target()` and `is_inside(node)` say where it is.
+
+Its `move_to` sends *leaves* for the nodes that it's no longer inside, from the inside out, and then *enters* for the new ones, from the outside in. An enter goes to the node's plain listeners, and to the delegated ones above it whose test it passes. Each of those is then *owed* a leave, even if it or the node is removed. `clear` sends every leave that's owed. Enters and leaves don't bubble, and can't be stopped.
+
+A tracker can't be copied, and sends nothing if it's dropped or overwritten, so clear it first. Keep it beside your state and not in it, since a move needs both at once. To move it from a click's handler, make that handler a closure, as tests/tracker.tests does. A handler can't move the tracker that's calling it, so have it note the new target in your state, and move there afterward, as tests/focus.tests does.
 
 ## Presses, drags and clicks
-A `Pointer` hovers as a tracker does, and has a button. The listeners that hear a press are its *holders*, and they alone hear the drag and its end. Here a slider's thumb is dragged past its edge and let go over a delete button, which is then clicked:
+A *pointer* is a tracker with a button, and you keep and clear it in the same way. The listeners that hear a press are its *holders*, and they alone hear the drag and its end. Here a slider's thumb is dragged past its edge and let go over a delete button, which is then clicked:
 
 ```stet
 import local/eventtree { Pointer, Response, Router, Visit }
@@ -133,109 +156,68 @@ delete is clicked
 the default for delete goes here
 ```
 
-| A pointer's call | What it does |
+| A pointer's call | Its steps, in order |
 |-|-|
-| `press(edit state, edit router, target, event, handle)` | Cancels any earlier press, hovers, dispatches the event and returns its outcome. The press is held even if it's stopped, prevented or unheard. |
-| `move_to(edit state, edit router, target, event, handle)` | Hovers, sends the event to the holders and returns its outcome. With no press held, it's dispatched as usual. |
-| `release(edit state, edit router, target, event, click, handle)` | Hovers, sends the event to the holders, ends the press and dispatches `click`. Returns the clicked `node` and the click's `outcome`, or none. With no press held, it only hovers. |
-| `cancel(edit state, edit router, handle)` | Sends the holders your cancel event, and ends the press without a click. It leaves the hover alone. |
-| `clear(edit state, edit router, handle)` | Cancels, and then sends every leave that's still owed. |
-| `pressed()` | Returns the target of the press that's held, or none. |
+| `press` | Cancels any earlier press, hovers, and dispatches the event. The press is then *held*, even if it was stopped, prevented or unheard, and `pressed()` returns its target. |
+| `move_to` | Hovers, and sends the event to the holders. With no press held, it dispatches the event instead. |
+| `release` | Hovers, sends the event to the holders, ends the press and dispatches the click. It returns the clicked `node` and the click's `outcome`, or none. With no press held, it only hovers. |
+| `cancel` | Sends the holders your cancel event, and ends the press without a click. |
+| `clear` | Cancels, and then sends every leave that's owed. |
 
-- **Holders** hear moves, releases and cancels in the order that they heard the press, and with the same visits, whatever has become of the tree and the listeners. Those events can't be stopped. A silent holder misses the moves, and hears a cancel in place of the release.
-- **A click** goes to the deepest node that's shared, from the root down, by the press's route as it was and the release target's as it is now. It stays above any muted node, as "Muting" says. There's none if the roots differ, or if the press or the release was prevented.
-- **A call's steps** are the cancels that are owed, the hover, its own event and the click. Each is fixed when it begins, and sees what handlers changed in the earlier ones.
-- **A failure** of the handler counts as heard, fails the call and ends any press without a click. Holders that have had no release or cancel get a cancel at the start of the next call. A target whose parents form a circle is refused with `Cycle`, and changes nothing. A circle that a handler makes fails the step that meets it, as a handler's failure does.
-- **A pointer can't be copied,** and sends nothing if it's dropped or overwritten, so clear it first. Keep it beside your state, like a tracker. Several can share a router, each with its own press.
-- **Cost.** A call looks only at the routes involved and their listeners. It walks the target's route once to refuse a circle, and again for each step that needs the tree.
+Each step sees what handlers changed in the earlier ones. Holders hear in the same order and with the same visits as at the press, whatever has become of the tree and the listeners, and can't stop these events. Each hears one release or cancel. If a handler fails, the press ends, and the holders that have had neither get a cancel at the start of the next call.
+
+A click goes to the deepest node that's shared, from the root down, by the press's route as it was and the release's as it is now. There's no click if the roots differ, or if the press or the release was prevented.
 
 ## Muting
-To grey out a button or a whole panel, call `router.mute(node)`, and later `router.unmute(node)`. A node is *silent* while it or any of its ancestors is muted, as the tree is when an event is sent.
+To grey out a button or a whole panel, call `router.mute(node)`, and later `unmute` or `forget` it. `is_muted` says whether a node itself is muted. A node is *silent* while it or any of its ancestors is muted.
 
-- **Any node can be muted,** even one with no listeners. Muting twice is the same as muting once, and unmuting a node that isn't muted does nothing. These calls and `is_muted` call no handler and don't look at the tree. A handler can make them too, which affects only later events.
-- **A silent node's listeners are passed over** by dispatches, trackers and pointers, whether they're plain or delegated. They keep their ids and their order, and you can still add and remove them.
-- **Nobody hears on a silent node's behalf.** It counts as failing a delegated listener's test, so the subject is the nearest node above it that passes and isn't silent, if there is one.
-- **Other listeners hear events as usual,** with the same target, even if that's silent. Muting neither stops an event nor prevents its default. It doesn't change where a tracker or a pointer is after a call that succeeds, which node is pressed or which circles are refused. Posted events go by what's muted when you dispatch them.
-- **A click never lands on or below a node of the press's route that was muted** when the press's, the release's or the click's step began. It goes to the deepest shared node above all of those, which is its target and the node that `release` returns. If there's none, there's no click. A mute that comes and goes between those three times doesn't count.
-- **A holder whose node or subject is silent when the release's step begins hears your cancel event,** in its usual turn, and its response is ignored. That doesn't cancel the press: the other holders hear the release, and the click follows.
-- **A leave or a cancel that's owed is still sent,** at its usual time. That's all that a silent node ever hears, and it keeps enters and presses balanced. So a button that mutes itself when it's pressed hears a cancel and its leave, but no move, release or click.
-- **A node that was silent when it was entered gets its enters late,** at the first later move that has it on the route and finds it no longer silent, even if the target is the same. That move treats it as a new node. So after you unmute a field that has the focus, move the focus to it again. If it's left before then, it hears neither an enter nor a leave. A node that has had its enters gets no more for being muted and unmuted.
-- **Nothing else is replayed.** A listener that missed a press isn't a holder. A holder that fell silent hears the moves again once it's unmuted.
-- **Cost.** While anything is muted, a dispatch or a hover looks up each node of its route among the muted ones. A drag's move or release then also walks up from the holders' nodes and subjects, wherever they are now, and asks for each parent once. So have your parent function return none for a node that you've removed.
+- A silent node's listeners are passed over, and it counts as failing every delegated listener's test. Other listeners hear the event as usual, with the same target.
+- A leave or a cancel that's owed is still sent.
+- A holder misses the moves while its node or subject is silent. If that's so at the release, it hears a cancel instead, but the other holders and the click carry on.
+- A click stays above any node of the press's route that was muted when the press's, the release's or the click's step began. If that leaves no node, there's no click.
+- A node that was silent when it was entered gets its enters late, at the first move that finds it on the route and no longer silent. So after you unmute a field that has the focus, move the focus to it again.
 
-## Passing the focus on
-A handler can't move the tracker that's calling it. Have it note the new target in your state, and move there when the call returns. Here a label passes the focus on to its field:
+## Costs and limits
+A call looks only at the routes involved and their listeners, however large the rest of the tree is. In an optimized build, a route of a million nodes with a plain listener on each takes under a second.
 
-```stet
-import local/eventtree { Response, Router, Tracker, Visit }
+- A delegated listener on every node of a route costs the square of its depth in time, and costs a tracker that much memory too.
+- A listener is copied for each event that's on its way to it, even one that's stopped first, so wrap a large one in `Frozen`. Tests, events and your state aren't copied.
+- `term_ui.run` refuses an app that holds a tracker or a pointer, and a page's `var` can't hold one. `term_ui.run_without_undo` works.
+- A node is nothing but its id, so a new node that takes a pressed node's id gets its click. Cancel the press first.
+- Forgetting a muted holder unmutes it, so it hears the drag again.
+- A listener's id is good only for the router that gave it out. A restored copy of a router gives out the same ids again.
+- `Cycle` can't be caught by name around a handler that can fail with it too. Move the call into a function of your own, and catch it around that.
+- A parent function that gives new nodes forever is followed until memory runs out.
 
-data Screen { next_focus: Text? = none }
-type Events = Router<Screen, Text, Text, ()>
-
-fn parent_of(_screen: Screen, node: Text) -> Text? { if node != "window" { "window" } else { none } }
-
-fn handle(edit screen: Screen, edit _router: Events, event: Text, visit: Visit<Text, ()>) -> Response {
-  Console.print("{event} {visit.node}")
-  if event == "focus" and visit.node == "label" { screen.next_focus = "field" }
-  :proceed
-}
-
-fn main() {
-  var screen = Screen {}, router = Events.new(parent_of)
-  var focus = Tracker<Text, Text, ()>.new("focus", "blur")
-  for node in ["menu", "label", "field"] { router.listen(node, ()) }
-
-  for target in ["menu", "label"] {
-    screen.next_focus = target
-    while screen.next_focus.take() is some(next) { focus.move_to(edit screen, edit router, next, handle) }
-  }
-
-  focus.clear(edit screen, edit router, handle)
-}
-```
-
-It prints focus menu, blur menu, focus label, blur label, focus field and blur field.
+NOTES.md has the finer rules.
 
 ## What's proved
 These are proved of the calls that you make, whatever your handler does to the tree, the listeners or what's muted, and even if it fails.
 
-- **The route** is the target's chain of parents as it was when the call, or a pointer's step, began, from the root down. A target that has such a chain is never refused. A call that's refused calls no handler, and leaves a tracker or a pointer as it was.
-- **A circle of parents** is refused, however long it is and however far from the target. Finding it takes at most two steps for each node in the circle or on the way to it.
-- **A dispatch** gives your event to the route's capture listeners from the root down, and then to its bubble listeners back up, each node's in the order they were added, apart from those of silent nodes. Nobody else hears it, and nobody hears it twice. They all hear it unless the handler stops or fails.
-- **A delegated listener** has a turn in a dispatch exactly when a node below it on the route passes its test and isn't silent. Its subject is the nearest such node to the target. It only hears enters for nodes below it that pass its test.
-- **A stop** lets that node finish its phase, and lets the event reach no other node or phase. An event counts as stopped exactly when some response was `:stop` or `:stop_and_prevent`, and as prevented exactly when one was `:prevent` or `:stop_and_prevent`.
-- **A tracker's move** sends the leaves that are owed below the nodes that the old and new routes share, newest first, and then the enters of the new route's other nodes that aren't silent, from the outside in. A node that has missed its enters by being silent doesn't count as shared, and one that has had them still does, whatever is muted. The move sends nothing else, and the tracker ends up inside exactly the target's route. If the handler fails, the move may send only the first of those, and the tracker is inside just the shared nodes.
-- **A tracker's enters and leaves** alternate for each listener and node, starting with an enter, and each carries the event that you gave the tracker for it. A clear sends every leave that's owed, unless the handler fails, and then the rest stay owed.
-- **A press** is delivered as a dispatch is, and its holders are exactly the listeners that heard it, even if one of them failed. While it's held, a move's event goes to just those whose node and subject aren't silent, in the same order and with the same visits, and never counts as stopped.
-- **Each holder hears one release or cancel,** in the order that they heard the press and with the same visit, or else is still owed a cancel. A release gives it the cancel exactly when its node or subject is silent as that step begins, and then ignores its response. Nobody else hears one, and none is owed by the time that the next press is dispatched, or a cancel or a clear succeeds.
-- **A click** is dispatched at most once for a press, by the release that ends it, and never if the press was cancelled, or it or its release was prevented. Otherwise a release that succeeds clicks the deepest node that the two routes share above any that was muted when the press's, the release's or the click's step began, if there is one, and returns that node and the outcome.
-- **A pointer's steps** come in order: the cancels, one move of its tracker to the target, its own event and the click. A call that isn't refused fails only if a step does, and then no press is held. A cancel leaves the hover alone, and neither it nor a clear asks for a route.
-- **A handler's failure** fails the dispatch, or the tracker's or pointer's call, which calls the handler no more.
-- **Adding or removing a listener** does just that, and leaves the others as they were. A new listener's id is one that the router hasn't given out before.
-- **Silence.** A listener hears no dispatched event, press or enter if its node or subject was silent when that call, or that step of a pointer's call, began. It still hears a leave or a cancel that it's owed.
-- **Muting, unmuting or forgetting a node** leaves it muted or unmuted as asked, and every other node as it was. Muting and unmuting leave the listeners, their order and their ids alone.
-- **Follow-ups** come out of `next_posted` once each, in the order they were posted.
+- A route is the target's chain of parents. Such a chain is never refused, and a circle always is, within two steps for each node in it or on the way to it.
+- A dispatch or a press reaches just the listeners described above, once each, in order and with the right subjects. Only a stop or a failure cuts it short, and its outcome matches the handler's responses.
+- A tracker's move sends just the leaves and enters described above, including late ones. They alternate for each listener and node, and a clear that succeeds leaves none owed.
+- A press's holders are exactly those who heard it. A drag reaches just the ones that aren't silent, and each holder hears the right one of a release or a cancel, once, or else is still owed a cancel.
+- A pointer takes its steps in order. A press makes at most one click, which comes when and where this page says.
+- No listener hears a dispatched event, a press or an enter while its node or subject is silent, going by when that event began.
+- A refused call calls no handler and changes no tracker or pointer. After a handler fails, that call doesn't call it again.
+- Adding or removing a listener, and muting, unmuting or forgetting a node, change just what you asked. A router's new ids differ from all of its earlier ones.
+- Follow-ups come out once each, oldest first.
 
-### Where the proofs stop
-- During a dispatch, or a tracker's or pointer's call, only your handler changes the listeners, what's muted or the queue of follow-ups, and its changes stay. That's tested, and only partly proved: dispatches and trackers never call `listen`, `mute`, `post` or the like, but a change made some other way could get past the proofs.
-- A pointer's enters and leaves stay balanced as a tracker's do, but from one call to the next that's only tested. So is its `is_inside`, and that each of its steps sees what the earlier ones changed.
-- The proofs are checked with Int for your types, and with the types of the demo and of the scripts in test/, which include functions, floats, Maps and `()`. Your release proves some of them again with your own types, which can take a minute. That's been tried with many types, but can't be promised for all. The proofs take your parent function and tests as given, and suppose that those return. They rely on the claims of std and of `sorted`.
-- They see the handler through `notify`, a one-line function in delivery.stet. That it passes the call on, and that nothing goes round it, is only tested.
-- Whether a holder is silent for a drag's move or release is proved if its node and subject each lead up to a root. Where their parents have come to form a circle, it's only tested.
-- A parent function that gives new nodes forever has no circle and no root, and is followed until memory runs out.
-- The proofs are about one tracker or pointer that's used with one router. It's the compiler that refuses a copy of one, and it lets a .tests file make one by writing `copy`.
+The proofs are about one tracker or pointer with one router. They suppose that your parent function and tests return, and rely on the claims of std and `sorted`. They're checked with Int for your types, and with the types that the demo and test/ use. If a claim of your own relies on them, your release proves some again with your types, which can take a minute and can't be promised for all.
 
-### What's only tested
-- tests/random_runs/model.tests compares random runs with a plain model. Its handlers change the tree and the listeners, mute, unmute, post, dispatch and fail. It checks what the handler really hears, that circles are refused, and the whole queue and what's muted after each step. It also checks that a dispatch or a move keeps what the handler changed and changes nothing else of your state or listeners.
-- The random runs in tests/random_runs/rules.tests use no model. They check that a hovered node that isn't silent has heard its enter, that no click lands on a silent node, and that one hears only leaves and cancels.
-- Those runs have two pointers and a tracker on one router. tests/pointer.tests tries particular presses, drags, clicks and failures.
-- tests/muting.tests mutes and unmutes nodes before and during hovers, drags and clicks, and moves holders into and out of muted panels and circles.
-- route.tests and tests/circles.tests try circles of up to 100,000 nodes, as far again from the target.
-- tests/cost.tests counts the calls of the parent function (once for each node of a route that's walked, and never in a cancel or a clear) and of delegation tests, in small and large trees.
-- test/scale.stet runs trees of a million nodes or listeners, and fails if they take more than a minute of processor time. It takes about nine seconds, so it catches work that grows with the tree, but not a small slowdown.
-- test/large_values.stet does the same for large tests, listeners, events and state, and test/churn.stet for removing listeners in different orders.
-- test/tracker_copies.sh and test/focus_in_state.sh check that programs which copy a tracker or a pointer are refused, and that a router can be copied.
-- test/readme_drag.sh runs the drag and the click above, and compares what they print.
-- slow/release.sh releases programs whose listeners hold functions, and test/user_types.stet, each from a fresh project. It takes minutes, so `stet test --scripts` doesn't run it. Run it after you change the code or its claims, since a user's release can fail where the package's own proofs pass.
+## What's only tested
+- A pointer's enters and leaves stay balanced from one call to the next, its `is_inside` is right, and each of its steps sees what the earlier ones changed.
+- During a call, only your handler changes the router, and its changes stay. The compiler does check that the package never calls `listen`, `mute`, `post` or the like there.
+- A holder whose parents have come to form a circle is silent exactly when they lead to a muted node.
+- The proofs see your handler through `notify`, a one-line function in delivery.stet. Tests show that it passes each call on, and that nothing goes round it.
+- The costs are as described above, and the compiler refuses to copy a tracker or a pointer.
 
 Two things are checked at run time: the count of listeners that have ever been added can't overflow an Int, and no node can have 2^48 of them.
+
+## Working on the package
+`stet prove --thorough` checks the proofs, and `stet test --thorough --scripts` runs the tests.
+
+- tests/ tries particular cases, and counts the calls of your functions. tests/random_runs/ compares random runs with a plain model, and checks rules in them without it.
+- test/ runs this page's programs, programs that must be refused, and very large inputs. test/scale.stet takes six to nine seconds in an optimized build, from `stet build`, and about three times as long by `stet run`, which doesn't optimize. It catches work that grows with the tree, but not a small slowdown.
+- slow/release.sh releases programs from fresh projects. Run it yourself after you change the code or its claims, since a user's release can fail where the package's own proofs pass.
